@@ -1,0 +1,146 @@
+// Chooses where a sentence and its translation break into corresponding lines. This module sees
+// only positions and links, and no text.
+
+// Joins a word part to a word of the translation, each by its position in the sentence.
+pub data Link { part: Size, word: Size }
+
+// The room that a part or a word would take if its whole tier were set on one endless line.
+pub data Span { left: Size, right: Size }
+
+// A sentence as the line breaker sees it.
+pub data Shape {
+  parts: List<Span>,
+  words: List<Span>,
+  links: List<Link>,
+  suffixes: Set<Size>,  // The parts that continue a Quechua word.
+  line_width: Size,
+}
+
+// A place in both languages at once, as the number of parts and of words that come before it.
+pub data Break { part: Size, word: Size }
+
+// Holds all that lies between two breaks. Either language may be absent from it.
+pub data Line { start: Break, end: Break }
+
+pub fn Line.has_part(self, index: Int) -> Bool { @start.part <= index < @end.part }
+pub fn Line.has_word(self, index: Int) -> Bool { @start.word <= index < @end.word }
+
+// How good some lines are. The fields are in order of importance.
+data Score { lines: Int = 0, kept_links: Int = 0, split_words: Int = 0, raggedness: Int = 0 }
+
+fn Score.beats(self, other: Score) -> Bool {
+  if @lines != other.lines { return @lines < other.lines }
+  if @kept_links != other.kept_links { return @kept_links > other.kept_links }
+  if @split_words != other.split_words { return @split_words < other.split_words }
+  @raggedness < other.raggedness
+}
+
+// The best way to set the rest of a sentence from some break: its score, and its next break.
+data Plan { score: Score, next: Break }
+
+// Returns the end of the longest run of items that starts at `start` and fits on a line.
+fn reach(spans: [Span], start: Size, line_width: Size) -> Size {
+  var end = start
+  while end < spans.size and spans[end].right - spans[start].left <= line_width { end += 1 }
+  end
+}
+
+// Squaring the unused width makes evenly filled lines score best.
+fn raggedness(spans: [Span], start: Size, end: Size, line_width: Size) -> Int {
+  used = if start == end { 0 } else { spans[end - 1].right - spans[start].left }
+  (line_width - used) * (line_width - used)
+}
+
+// Returns a table whose entry [p][w] counts the links between the first p parts and the first w
+// words, so that four entries give the number of links within any line.
+fn count_links(shape: Shape) -> List<List<Size>> {
+  var counts: List<List<Size>> = [List.filled(shape.words.size + 1, 0)]
+  for index in 0..shape.parts.size {
+    own = shape.links.filter(link => link.part == index)
+    var row = List<Size>()
+    for word in 0..=shape.words.size {
+      row.push(counts[index][word] + own.count(link => link.word < word))
+    }
+
+    counts.push(row)
+  }
+
+  counts
+}
+
+fn links_within(counts: [List<Size>], line: Line) -> Int {
+  Line { start, end } = line
+  counts[end.part][end.word]
+    - counts[start.part][end.word]
+    - counts[end.part][start.word]
+    + counts[start.part][start.word]
+}
+
+// Tries every line that can begin at `start`, given the plans for all later breaks.
+fn best_plan(shape: Shape, counts: [List<Size>], plans: [List<Plan>], start: Break) -> Plan {
+  last_part = reach(shape.parts, start.part, shape.line_width)
+  last_word = reach(shape.words, start.word, shape.line_width)
+  var best: Plan? = none
+  for end_part in start.part..=last_part {
+    splits_word = end_part > start.part and shape.suffixes.has(end_part)
+    ragged_parts = raggedness(shape.parts, start.part, end_part, shape.line_width)
+    for end_word in start.word..=last_word {
+      end = Break { part: end_part, word: end_word }
+      if end == start { continue }
+      rest = plans[end_part][end_word].score
+      ragged_words = raggedness(shape.words, start.word, end_word, shape.line_width)
+      score = Score {
+        lines: rest.lines + 1,
+        kept_links: rest.kept_links + links_within(counts, Line { start, end }),
+        split_words: rest.split_words + Int(splits_word),
+        raggedness: rest.raggedness + ragged_parts + ragged_words,
+      }
+
+      if best is some(so_far) and not score.beats(so_far.score) { continue }
+      best = Plan { score, next: end }
+    }
+  }
+
+  best else panic("every part and every word fits on a line by itself")
+}
+
+// Returns the best plan from each break, indexed by its part and then its word.
+fn all_plans(shape: Shape) -> List<List<Plan>> {
+  counts = count_links(shape)
+  finish = Break { part: shape.parts.size, word: shape.words.size }
+  nothing_left = Plan { score: Score {}, next: finish }
+  var plans = List.filled(finish.part + 1, List.filled(finish.word + 1, nothing_left))
+  for start_part in reverse 0..finish.part + 1 {
+    for start_word in reverse 0..finish.word + 1 {
+      start = Break { part: start_part, word: start_word }
+      if start != finish {
+        plans[start_part][start_word] = best_plan(shape, counts, plans, start)
+      }
+    }
+  }
+
+  plans
+}
+
+// Returns the fewest lines that hold the sentence, and of those the ones that cut the fewest links.
+// A tie goes to the lines that split the fewest Quechua words, and then to the most even ones.
+pub fn choose_lines(shape: Shape) -> List<Line> {
+  require shape.parts.all(span => span.right - span.left <= shape.line_width)
+  require shape.words.all(span => span.right - span.left <= shape.line_width)
+
+  plans = all_plans(shape)
+  finish = Break { part: shape.parts.size, word: shape.words.size }
+  var lines = List<Line>(), start = Break { part: 0, word: 0 }
+  while start != finish {
+    end = plans[start.part][start.word].next
+    lines.push(Line { start, end })
+    start = end
+  }
+
+  lines
+}
+
+// Counts the links whose two ends aren't on the same line.
+pub fn count_cut(links: [Link], lines: [Line]) -> Size {
+  links.count(link => not lines.any(line => line.has_part(link.part) and line.has_word(link.word)))
+}
