@@ -1,0 +1,71 @@
+// Divides Quechua words into their parts, and pairs each part with its gloss.
+import unicode
+
+// A suffix's form and gloss keep the mark that joins them to the part before, as in "-kuna".
+pub data Part { form: Text, gloss: Text, is_suffix: Bool }
+
+// Holds a message for each word that can't be paired with its gloss.
+pub data Unpaired { messages: List<Text> }
+
+// A hyphen joins a suffix, and an equals sign joins a clitic.
+const joining_marks = ascii_set("-=")
+
+// A word or its gloss, as the pieces that it was typed in.
+type Pieces = List<Text>
+
+fn pieces_of(word: Str) -> Pieces {
+  var pieces = List<Text>(), start = 0
+  for at, byte in word.bytes {
+    if joining_marks.has(byte) {
+      pieces.push(word[start..at])
+      start = at
+    }
+  }
+
+  pieces.push(word[start..])
+  pieces
+}
+
+fn divide(tier: Str) -> List<Pieces> { unicode.words(tier).map(word => pieces_of(word)) }
+
+fn mismatch_message(word: Pieces, gloss: Pieces) -> Text {
+  parts = word.size.with_noun("part", "parts")
+  "\"{word.join("")}\" has {parts}, but its gloss \"{gloss.join("")}\" has {gloss.size}"
+}
+
+fn pair(words: [Pieces], glosses: [Pieces]) -> List<Part> {
+  if words.size != glosses.size {
+    count = words.size.with_noun("word", "words")
+    fail Unpaired { messages: ["the Quechua has {count}, but the gloss has {glosses.size}"] }
+  }
+
+  var parts = List<Part>(), messages = List<Text>()
+  for at, word in words {
+    if word.size != glosses[at].size {
+      messages.push(mismatch_message(word, glosses[at]))
+      continue
+    }
+
+    for index, form in word {
+      parts.push(Part { form, gloss: glosses[at][index], is_suffix: index > 0 })
+    }
+  }
+
+  if not messages.is_empty() { fail Unpaired { messages } }
+  parts
+}
+
+// Reads a line of Quechua, such as "wasi-pi", and its line of glosses, such as "house-LOC".
+pub fn read(quechua: Str, gloss: Str) -> List<Part> {
+  words = divide(quechua)
+  glosses = divide(gloss)
+  var messages = List<Text>()
+  for word in words + glosses {
+    if word.any(piece => piece.trim_chars(joining_marks).is_empty()) {
+      messages.push("\"{word.join("")}\" has an empty part")
+    }
+  }
+
+  if not messages.is_empty() { fail Unpaired { messages } }
+  pair(words, glosses)
+}
