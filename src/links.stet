@@ -1,0 +1,66 @@
+// Reads links such as "wasi kuna > houses", in which parts and words are named by their spelling.
+import unicode
+import ./breaks { Link }
+
+pub data BadLink { message: Text }
+
+// The parts or the words of one sentence, for looking up by name.
+pub type Names { noun: Text, keys: List<Text> }
+
+// A name needn't repeat the capitals, the punctuation around a word or the style of an apostrophe.
+fn key_of(spelling: Str) -> Text {
+  bare = unicode.trim_where(spelling, c => unicode.is_punctuation_or_symbol(c))
+  unicode.name_key(if bare.is_empty() { spelling } else { bare })
+    .replace("’", "'")
+    .replace("ʼ", "'")
+}
+
+// `noun` is what messages call one of the items.
+pub fn Names.new(noun: Str, spellings: [Text]) -> Names {
+  Names { noun, keys: spellings.map(spelling => key_of(spelling)) }
+}
+
+// Splits "the#2" into "the" and 2.
+fn split_ordinal(name: Str) -> (Str, Int?) {
+  (spelling, after) = name.cut_last('#')
+  if after is some(digits) and digits.parse_digits(10) is some(number) {
+    return (spelling, some(number))
+  }
+
+  (name, none)
+}
+
+// Finds the only "the" by "the", the second "the" by "the#2", and the second item of all by "#2".
+fn Names.find(self, name: Str) -> Size {
+  (spelling, ordinal) = split_ordinal(name)
+  wanted = key_of(spelling)
+  var matches = List<Size>()
+  for index, key in @keys {
+    if spelling.is_empty() or key == wanted { matches.push(index) }
+  }
+
+  if ordinal is none and matches.size > 1 {
+    choices = "{spelling}#1 to {spelling}#{matches.size}"
+    fail BadLink { message: "the {@noun} \"{name}\" is repeated, so say which, from {choices}" }
+  }
+
+  matches.get((ordinal else 1) - 1) else fail BadLink { message: "there's no {@noun} \"{name}\"" }
+}
+
+// Reads one group of links, which joins each part before its ">" to each word after it.
+pub fn read_group(group: Str, parts: Names, words: Names) -> List<Link> {
+  sides = group.split('>').map(side => unicode.words(side))
+  if sides.size != 2 or sides.any(side => side.is_empty()) {
+    fail BadLink { message: "expected PARTS > WORDS, but found \"{unicode.trim(group)}\"" }
+  }
+
+  var links = List<Link>()
+  for part_name in sides[0] {
+    part_index = parts.find(part_name)
+    for word_name in sides[1] {
+      links.push(Link { part: part_index, word: words.find(word_name) })
+    }
+  }
+
+  links
+}

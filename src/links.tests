@@ -1,0 +1,38 @@
+fn linked(group: Str) -> List<(Int, Int)> {
+  parts = Names("part", ["Ñuqa", "=m", "t’anta", "-ta", "aycha", "-ta."])
+  words = Names("word", ["I", "—", "the", "bread,", "The", "C#"])
+  read_group(group, parts, words).map(link => (Int(link.part), Int(link.word)))
+}
+
+fn complaint(group: Str) -> Text {
+  _ = linked(group) catch e { return e.message }
+  ""
+}
+
+test "a group joins each of its parts to each of its words" {
+  expect linked("ñuqa m > I bread") == [(0, 0), (0, 3), (1, 0), (1, 3)]
+}
+
+test "a name ignores case, outer punctuation, and how accents and apostrophes were typed" {
+  expect linked("n\u{303}uqa, =m, t'anta>BREAD") == [(0, 3), (1, 3), (2, 3)]
+  expect linked("m > — C#") == [(1, 1), (1, 5)]
+}
+
+test "a number picks among repeats, or by position" {
+  expect linked("ta#2 > the#1") == [(5, 2)]
+  expect linked("#1 > #6") == [(0, 5)]
+}
+
+test "a repeated name is never guessed" {
+  expect complaint("ta > I") == `the part "ta" is repeated, so say which, from ta#1 to ta#2`
+}
+
+test "a name that matches nothing is reported" {
+  name = each("house", "the#0", "the#3", "#0", "#7", "#", "#99999999999999999999")
+  expect complaint("m > {name}") == "there's no word \"{name}\""
+}
+
+test "a group needs exactly two sides" {
+  group = each("m", "m >", "> I", "m > I ñuqa > I")
+  expect complaint(" {group} ") == "expected PARTS > WORDS, but found \"{group}\""
+}
