@@ -1,0 +1,145 @@
+// Reads the learner's file, in which each line is a label, a colon and a value.
+import unicode
+import ./breaks { Link }
+import ./links
+import ./parts { Part }
+
+pub data Sentence {
+  line_number: Int,
+  parts: List<Part>,
+  words: List<Text>,  // The translation.
+  links: List<Link>,  // No link is listed twice.
+}
+
+pub data Lesson { title: Text?, sentences: List<Sentence> }
+
+pub data Mistake { line_number: Int, message: Text }
+
+// Every mistake that was found, in the order of the file.
+pub data Mistakes { all: List<Mistake> }
+
+type Label = title | quechua | gloss | translation | links
+
+// The value on one line.
+type Entry { line_number: Int, text: Text }
+
+// A sentence's lines, before they're compared with each other.
+type Draft {
+  quechua: Entry,
+  gloss: Entry? = none,
+  translation: Entry? = none,
+  links: List<Entry> = [],
+}
+
+type Reader { title: Entry? = none, drafts: List<Draft> = [] }
+
+fn Entry.mistake(self, message: Str) -> Mistake { Mistake { line_number: @line_number, message } }
+
+// An SVG file can't hold most of these, even escaped.
+fn is_unwritable(c: Char) -> Bool {
+  (unicode.category(c) == :control and c != '\t') or c is '\u{fffe}' | '\u{ffff}'
+}
+
+fn split_label(line: Entry) -> (Label, Entry) {
+  if line.text.chars.any(c => is_unwritable(c)) {
+    fail line.mistake("the line has a control character")
+  }
+
+  (name, value) = line.text.cut(':')
+  label = Label.from_name(unicode.name_key(name)) else {
+    labels = Label.all.map(known => "{known.name}:").join(" ")
+    fail line.mistake("expected the line to begin with one of {labels}")
+  }
+
+  text = unicode.trim(value else "")
+  if text.is_empty() {
+    fail line.mistake("expected a colon and some text after \"{name}\"")
+  }
+
+  (label, Entry { line_number: line.line_number, text })
+}
+
+fn set_once(edit slot: Entry?, label: Label, entry: Entry) {
+  if slot is some(first) {
+    fail entry.mistake("the {label.name} was already given on line {first.line_number}")
+  }
+
+  slot = entry
+}
+
+// Returns the position of the draft that `entry` belongs to.
+fn Reader.current(self, entry: Entry) -> Size {
+  Size.of(@drafts.size - 1) else fail entry.mistake("a sentence has to begin with quechua:")
+}
+
+fn Reader.add(edit self, line: Entry) {
+  (label, entry) = split_label(line)
+  match label {
+    :title => set_once(edit @title, label, entry)
+    :quechua => @drafts.push(Draft { quechua: entry })
+    :gloss => set_once(edit @drafts[@current(entry)].gloss, label, entry)
+    :translation => set_once(edit @drafts[@current(entry)].translation, label, entry)
+    :links => @drafts[@current(entry)].links.push(entry)
+  }
+}
+
+fn read_links(entries: [Entry], glossed: [Part], words: [Text]) -> List<Link> {
+  part_names = links.Names("part", glossed.map(each_part => each_part.form))
+  word_names = links.Names("word", words)
+  var found = Set<Link>(), mistakes = List<Mistake>()
+  for entry in entries {
+    for group in entry.text.split(';') {
+      if unicode.trim(group).is_empty() { continue }
+      found.extend(links.read_group(group, part_names, word_names)) catch e {
+        mistakes.push(entry.mistake(e.message))
+      }
+    }
+  }
+
+  if not mistakes.is_empty() { fail Mistakes { all: mistakes } }
+  found.keys()
+}
+
+fn Draft.lacks(self, label: Label) -> Mistakes {
+  Mistakes { all: [@quechua.mistake("the sentence has no {label.name}")] }
+}
+
+fn Draft.finish(self) -> Sentence {
+  gloss = @gloss else fail @lacks(:gloss)
+  translation = @translation else fail @lacks(:translation)
+  glossed = parts.read(@quechua.text, gloss.text) catch e {
+    fail Mistakes { all: e.messages.map(message => gloss.mistake(message)) }
+  }
+
+  words: List<Text> = unicode.words(translation.text).map(word => copy word)
+  Sentence {
+    line_number: @quechua.line_number,
+    parts: glossed,
+    words,
+    links: read_links(@links, glossed, words),
+  }
+}
+
+pub fn read(source: Str) -> Lesson {
+  var reader = Reader {}, mistakes = List<Mistake>()
+  for index, line in source.lines() {
+    text = unicode.trim(line)
+    if text.is_empty() or text.starts_with("#") { continue }
+    reader.add(Entry { line_number: index + 1, text }) catch mistake { mistakes.push(mistake) }
+  }
+
+  var sentences = List<Sentence>()
+  for draft in reader.drafts {
+    sentences.push(draft.finish()) catch e { mistakes += e.all }
+  }
+
+  if sentences.is_empty() and mistakes.is_empty() {
+    mistakes.push(Mistake { line_number: 1, message: "there are no sentences" })
+  }
+
+  if not mistakes.is_empty() {
+    fail Mistakes { all: mistakes.sorted_by(it => it.line_number) }
+  }
+
+  Lesson { title: reader.title?.text, sentences }
+}
