@@ -1,0 +1,104 @@
+// Spaces the three tiers of a sentence, and sets them in rows. All sizes are in pixels.
+import ./breaks { Line, Shape, Span }
+import ./bundles { Bundle }
+import ./font { Style }
+import ./lesson { Mistake, Sentence }
+import ./parts { Part }
+
+// The room for one end of a bundle. It's kept whether or not a marker is needed there, so that no
+// width depends on where the breaks fall.
+pub const end_width = 18
+
+const cell_padding = 6
+const gap_between_parts = 2
+const gap_between_quechua_words = 16
+const gap_between_words = 6
+
+// A part and its gloss share one cell, so nothing can move one without the other.
+pub data Cell { part: Part, span: Span }
+
+pub data Word { text: Text, span: Span }
+
+// One line of a sentence. Its spans are measured from the left margin.
+pub data Row { line: Line, cells: List<Cell>, words: List<Word> }
+
+pub data Spaced { rows: List<Row>, bundles: List<Bundle> }
+
+pub fn middle(span: Span) -> Size { (span.left + span.right) / 2 }
+
+fn part_spans(glossed: [Part]) -> List<Span> {
+  var spans = List<Span>(), right = 0
+  for piece in glossed {
+    left = right + if piece.is_suffix { gap_between_parts } else { gap_between_quechua_words }
+    text_width = max(Style.form.width(piece.form), Style.gloss.width(piece.gloss))
+    right = left + max(text_width + 2 * cell_padding, end_width)
+    spans.push(Span { left, right })
+  }
+
+  spans
+}
+
+fn word_spans(words: [Text], bundled: [Bundle]) -> List<Span> {
+  var spans = List<Span>(), right = 0
+  for index, word in words {
+    left = right + gap_between_words
+    ends = bundled.count(bundle => bundle.words.has(index))
+    right = left + max(Style.translation.width(word), ends * end_width)
+    spans.push(Span { left, right })
+  }
+
+  spans
+}
+
+fn shape_of(sentence: Sentence, bundled: [Bundle], line_width: Size) -> Shape {
+  var suffixes = Set<Size>()
+  for index, piece in sentence.parts {
+    if piece.is_suffix { suffixes.add(index) }
+  }
+
+  Shape {
+    parts: part_spans(sentence.parts),
+    words: word_spans(sentence.words, bundled),
+    links: sentence.links,
+    suffixes,
+    line_width,
+  }
+}
+
+// Breaks fall only between items, so each has to fit on a line by itself.
+fn check_widths(sentence: Sentence, shape: Shape) {
+  spans = shape.parts + shape.words
+  widest = spans.find_max_by(span => span.right - span.left) else return
+  excess = spans[widest].right - spans[widest].left - shape.line_width
+  if excess > 0 {
+    name = (sentence.parts.map(piece => piece.form) + sentence.words)[widest]
+    message = "\"{name}\" needs a page that's {excess.with_noun("pixel", "pixels")} wider"
+    fail Mistake { line_number: sentence.line_number, message }
+  }
+}
+
+fn moved(span: Span, by: Int) -> Span { Span { left: span.left + by, right: span.right + by } }
+
+fn set_row(sentence: Sentence, shape: Shape, line: Line) -> Row {
+  Line { start, end } = line
+  var cells = List<Cell>(), words = List<Word>()
+  for index in start.part..end.part {
+    span = moved(shape.parts[index], -shape.parts[start.part].left)
+    cells.push(Cell { part: sentence.parts[index], span })
+  }
+
+  for index in start.word..end.word {
+    span = moved(shape.words[index], -shape.words[start.word].left)
+    words.push(Word { text: sentence.words[index], span })
+  }
+
+  Row { line, cells, words }
+}
+
+pub fn space(sentence: Sentence, line_width: Size) -> Spaced {
+  bundled = bundles.gather(sentence.links, sentence.parts.size)
+  shape = shape_of(sentence, bundled, line_width)
+  check_widths(sentence, shape)
+  rows = breaks.choose_lines(shape).map(line => set_row(sentence, shape, line))
+  Spaced { rows, bundles: bundled }
+}

@@ -1,0 +1,43 @@
+fn sentence_of(quechua: Str, gloss: Str, translation: Str, links: Str = ";") -> Sentence {
+  source = "quechua: {quechua}\ngloss: {gloss}\ntranslation: {translation}\nlinks: {links}"
+  lesson.read(source).sentences[0]
+}
+
+fn width_of(span: Span) -> Int { span.right - span.left }
+
+test "a cell is as wide as the wider of its part and its gloss" {
+  cells = space(sentence_of("hamawt'a-y", "sage-1SG.POSS", "my teacher"), 500).rows[0].cells
+  expect width_of(cells[0].span) == Style.form.width("hamawt'a") + 12
+  expect width_of(cells[1].span) == Style.gloss.width("-1SG.POSS") + 12
+}
+
+test "the parts of a word sit closer together than words do" {
+  cells = space(sentence_of("wasi-pi kan", "house-LOC is", "at home"), 500).rows[0].cells
+  expect cells[0].span.left == 0
+  expect cells[1].span.left - cells[0].span.right == 2
+  expect cells[2].span.left - cells[1].span.right == 16
+}
+
+test "a word has room for each bundle that ends on it" {
+  row = space(sentence_of("a-b", "a-b", "I go", "a > I; b > I go"), 500).rows[0]
+  expect width_of(row.words[0].span) == 36
+}
+
+test "a word that's wider than a line is broken between its parts" {
+  sentence = sentence_of("wasi-cha-yki-kuna-manta", "house-DIM-2-PL-ABL", "from your huts")
+  rows = space(sentence, 180).rows
+  expect rows.map(row => row.cells.map(cell => cell.part.form).join("")) == [
+    "wasi-cha-yki",
+    "-kuna-manta",
+  ]
+}
+
+test "an item that's wider than a line is reported, with the width that it needs" {
+  sentence = sentence_of("a", "a", "unquestionably")
+  needed = Style.translation.width("unquestionably")
+  expect space(sentence, needed).rows.size == 1
+  expect space(sentence, needed - 1) fails Mistake {
+    line_number: 1,
+    message: "\"unquestionably\" needs a page that's 1 pixel wider",
+  }
+}
