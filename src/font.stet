@@ -5,9 +5,11 @@ import unicode
 pub const family = "Helvetica, Arial, 'Liberation Sans', sans-serif"
 
 pub table Style | pixels: Int | is_bold: Bool {
+  title         | 24          | true
   form          | 17          | true
   gloss         | 12          | false
   translation   | 16          | false
+  note          | 12          | false
 }
 
 // The widths of the characters from the space to the tilde, in thousandths of the font's size.

@@ -120,6 +120,14 @@ fn Draft.finish(self) -> Sentence {
   }
 }
 
+pub fn decode(file: [u8]) -> Str {
+  file.utf8() else {
+    valid_lines = file.split('\n').list().find_where(line => line.utf8() is none)
+    line_number = (valid_lines else panic("some line of invalid text is invalid")) + 1
+    fail Mistakes { all: [Mistake { line_number, message: "the file isn't in UTF-8" }] }
+  }
+}
+
 pub fn read(source: Str) -> Lesson {
   var reader = Reader {}, mistakes = List<Mistake>()
   for index, line in source.lines() {

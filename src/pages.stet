@@ -1,0 +1,46 @@
+// Puts a lesson's sentences together on a page.
+import ./drawing
+import ./lesson { Lesson, Mistake, Mistakes }
+import ./spacing { Spaced }
+import ./svg { Block, Pen }
+
+// A page's width or height.
+pub type Pixels = Int where 300 <= it <= 10_000
+
+const margin = 40
+const gutter = 32  // Sentence numbers hang here, to the left of the rows.
+const gap_between_rows = 22
+const gap_between_sentences = 36
+
+pub fn space_sentences(source: Lesson, page_width: Pixels) -> List<Spaced> {
+  var spaced = List<Spaced>(), mistakes = List<Mistake>()
+  for sentence in source.sentences {
+    spaced.push(spacing.space(sentence, page_width - 2 * margin - gutter)) catch mistake {
+      mistakes.push(mistake)
+    }
+  }
+
+  if not mistakes.is_empty() { fail Mistakes { all: mistakes } }
+  spaced
+}
+
+pub fn draw(title: Text?, sentences: [Spaced], width: Pixels) -> Text {
+  var page = Block { height: margin }
+  if title is some(text) {
+    page.append(svg.paragraph(text, :title, -gutter, width - 2 * margin))
+    page.height += gap_between_rows
+  }
+
+  for index, sentence in sentences {
+    if index > 0 { page.height += gap_between_sentences }
+    pen = Pen { style: :note, x: -10, y: page.height + 19, anchor: :end, color: svg.faint_ink }
+    page.shapes.push(pen.write("({index + 1})"))
+    for row_index, row in sentence.rows {
+      if row_index > 0 { page.height += gap_between_rows }
+      page.append(drawing.draw_row(row))
+    }
+  }
+
+  page.height += margin
+  svg.document(page, width, margin + gutter)
+}
