@@ -96,7 +96,8 @@ fn best_plan(shape: Shape, counts: [List<Size>], plans: [List<Plan>], start: Bre
         raggedness: rest.raggedness + ragged_parts + ragged_words,
       }
 
-      if best is some(so_far) and not score.beats(so_far.score) { continue }
+      // An exact tie goes to the later candidate, which fills the earlier line.
+      if best is some(so_far) and so_far.score.beats(score) { continue }
       best = Plan { score, next: end }
     }
   }

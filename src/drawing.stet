@@ -1,29 +1,136 @@
-// Draws one row of a sentence: its parts, their glosses and its share of the translation.
+// Draws one row of a sentence: its parts, their glosses, its words and the links between them.
 import markup
+import ./breaks { Span }
 import ./spacing { Cell, Row, middle }
 import ./svg { Block, Pen }
+import ./ties { End, Tie }
 
 const cell_height = 44
-const word_height = 20
+const word_height = 22
+const marker_radius = 8
+const marker_height = 20
+const fan_height = 14
+
+// Each is dark enough to carry a marker's white letter.
+const palette: List<Text> = [
+  "#1f66b3", "#c8500f", "#1d8049", "#8a45b5", "#c42b5a", "#0b7f8c", "#8f6b00", "#4a4fc4", "#7d4a35",
+  "#5d7a12",
+]
+
+fn color_of(tie: Tie) -> Str { palette[tie.bundle_index % palette.size] }
+
+// The heights at which a bundle's line changes course, on the side of its parts or of its words.
+// It runs straight from the edge past any markers, so that it can't cross another bundle's marker,
+// and then fans in to its trunk.
+data Side { edge: Int, marker: Int, fan: Int, trunk: Int }
+
+// `direction` is 1 if the links run down from the edge, and -1 if they run up.
+fn Side.new(ends: [List<End>], edge: Int, direction: Int) -> Side {
+  has_markers = ends.any(group => group.any(end => end.is_cut))
+  fan = edge + direction * if has_markers { marker_height } else { 2 }
+  trunk = fan + direction * if ends.any(group => group.size > 1) { fan_height } else { 0 }
+  Side { edge, marker: edge + direction * (marker_height - marker_radius), fan, trunk }
+}
+
+// Returns where a tie's trunk meets its parts and its words, or none if it has no link on this row.
+// It joins the nearest two ends, so no two trunks begin or end at one point.
+fn trunk_of(tie: Tie) -> (Int, Int)? {
+  pairs = tie.part_ends.flat_map(top => {
+    tie.word_ends.map(bottom => (Int(middle(top.span)), Int(middle(bottom.span))))
+  })
+
+  pairs.min_by(pair => (pair.0 - pair.1).abs())
+}
+
+// Trunks that travel far get more height, so that they cross at an angle that the eye can follow.
+fn trunk_height(row_ties: [Tie]) -> Int {
+  runs = row_ties.filter_map(tie => trunk_of(tie)).map(pair => (pair.0 - pair.1).abs())
+  longest = runs.max() else return 4
+  24 + min(longest / 7, 66)
+}
+
+// Continues a path with an S-curve that leaves and arrives vertically. A deeper bend would flatten
+// its middle, where most crossings are.
+fn curve(from: (Int, Int), to: (Int, Int)) -> Text {
+  bend = (to.1 - from.1) / 4
+  "C{from.0} {from.1 + bend} {to.0} {to.1 - bend} {to.0} {to.1}"
+}
+
+fn draw_branch(end: End, side: Side, trunk_x: Int) -> Html {
+  x = middle(end.span)
+  path = "M{x} {side.edge} V{side.fan} {curve((x, side.fan), (trunk_x, side.trunk))}"
+  "<path class='branch' d='{path}'/>\n"
+}
+
+fn draw_lines(tie: Tie, top: Side, bottom: Side) -> List<Html> {
+  (top_x, bottom_x) = trunk_of(tie) else return []
+  path = "M{top_x} {top.trunk} {curve((top_x, top.trunk), (bottom_x, bottom.trunk))}"
+  thickness = if tie.part_ends.size + tie.word_ends.size > 2 { "2.4" } else { "1.4" }
+  branches = tie.part_ends.map(end => draw_branch(end, top, top_x))
+    + tie.word_ends.map(end => draw_branch(end, bottom, bottom_x))
+  [
+    """
+      <g fill='none' stroke='{color_of(tie)}' stroke-width='1.4' stroke-linecap='round'>
+      <path class='trunk' d='{path}' stroke-width='{thickness}'/>
+      {branches}</g>
+
+      """,
+  ]
+}
+
+fn draw_markers(tie: Tie, ends: [End], side: Side) -> List<Html> {
+  ends.filter(end => end.is_cut).map(end => {
+    x = middle(end.span)
+    pen = Pen { style: :marker, x, y: side.marker + 4, anchor: :middle, color: "white" }
+    marker: Html = """
+      <path class='stub' d='M{x} {side.edge} V{side.marker}' stroke='{color_of(tie)}' stroke-width='1.4'/>
+      <circle cx='{x}' cy='{side.marker}' r='{marker_radius}' fill='{color_of(tie)}'/>
+      {pen.write(tie.marker, 2 * marker_radius - 3)}
+      """
+    marker
+  })
+}
+
+// A bar over a word shows how much of the text the link reaches.
+fn draw_bar(span: Span, y: Int, color: Str) -> Html {
+  width = span.right - span.left - 2
+  "<rect x='{span.left + 1}' y='{y}' width='{width}' height='2' rx='1' fill='{color}'/>\n"
+}
 
 // The part and its gloss are centered on the same x.
-fn draw_cell(cell: Cell) -> List<Html> {
+fn draw_cell(cell: Cell, row_ties: [Tie]) -> List<Html> {
+  tie = row_ties.first_where(it => it.part_ends.any(end => end.span == cell.span))
+  color = if tie is some(linked) { color_of(linked) } else { svg.faint_ink }
   x = middle(cell.span)
   width = cell.span.right - cell.span.left
   [
-    "<rect x='{cell.span.left}' width='{width}' height='{cell_height}' rx='4' fill='{svg.faint_ink}' fill-opacity='0.13'/>\n",
+    "<rect x='{cell.span.left}' width='{width}' height='{cell_height}' rx='4' fill='{color}' fill-opacity='0.15'/>\n",
     Pen { style: :form, x, y: 19, anchor: :middle }.write(cell.part.form),
     Pen { style: :gloss, x, y: 36, anchor: :middle }.write(cell.part.gloss),
   ]
 }
 
-pub fn draw_row(row: Row) -> Block {
-  var shapes = row.cells.flat_map(cell => draw_cell(cell))
-  words_top = cell_height + 8
+pub fn draw_row(row: Row, row_ties: [Tie]) -> Block {
+  word_ends = row_ties.map(tie => tie.word_ends)
+  top = Side(
+    row_ties.map(tie => tie.part_ends),
+    if row.cells.is_empty() { 0 } else { cell_height },
+    1,
+  )
+  bottom_depth = Side(word_ends, 0, 1).trunk
+  bottom = Side(word_ends, top.trunk + trunk_height(row_ties) + bottom_depth, -1)
+
+  var shapes = row.cells.flat_map(cell => draw_cell(cell, row_ties))
+  for tie in row_ties {
+    shapes += draw_lines(tie, top, bottom)
+    shapes += tie.word_ends.map(end => draw_bar(end.span, bottom.edge, color_of(tie)))
+    shapes += draw_markers(tie, tie.part_ends, top) + draw_markers(tie, tie.word_ends, bottom)
+  }
+
   for word in row.words {
-    pen = Pen { style: :translation, x: middle(word.span), y: words_top + 16, anchor: :middle }
+    pen = Pen { style: :translation, x: middle(word.span), y: bottom.edge + 18, anchor: :middle }
     shapes.push(pen.write(word.text))
   }
 
-  Block { height: words_top + word_height, shapes }
+  Block { height: bottom.edge + if row.words.is_empty() { 0 } else { word_height }, shapes }
 }

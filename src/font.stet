@@ -9,6 +9,7 @@ pub table Style | pixels: Int | is_bold: Bool {
   form          | 17          | true
   gloss         | 12          | false
   translation   | 16          | false
+  marker        | 11          | true
   note          | 12          | false
 }
 

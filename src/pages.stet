@@ -3,6 +3,7 @@ import ./drawing
 import ./lesson { Lesson, Mistake, Mistakes }
 import ./spacing { Spaced }
 import ./svg { Block, Pen }
+import ./ties
 
 // A page's width or height.
 pub type Pixels = Int where 300 <= it <= 10_000
@@ -35,9 +36,10 @@ pub fn draw(title: Text?, sentences: [Spaced], width: Pixels) -> Text {
     if index > 0 { page.height += gap_between_sentences }
     pen = Pen { style: :note, x: -10, y: page.height + 19, anchor: :end, color: svg.faint_ink }
     page.shapes.push(pen.write("({index + 1})"))
+    row_ties = ties.by_row(sentence)
     for row_index, row in sentence.rows {
       if row_index > 0 { page.height += gap_between_rows }
-      page.append(drawing.draw_row(row))
+      page.append(drawing.draw_row(row, row_ties[row_index]))
     }
   }
 
