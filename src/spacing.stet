@@ -13,6 +13,7 @@ const cell_padding = 6
 const gap_between_parts = 2
 const gap_between_quechua_words = 16
 const gap_between_words = 6
+const max_extra_gap = 18  // Words that are further apart stop reading as a sentence.
 
 // A part and its gloss share one cell, so nothing can move one without the other.
 pub data Cell { part: Part, span: Span }
@@ -79,6 +80,16 @@ fn check_widths(sentence: Sentence, shape: Shape) {
 
 fn moved(span: Span, by: Int) -> Span { Span { left: span.left + by, right: span.right + by } }
 
+// A translation is usually narrower than its glossed Quechua. Spreading and centering it in the
+// spare width makes its links steeper, and so easier to follow.
+fn spread(edit words: List<Word>, spare: Size) {
+  if words.is_empty() { return }
+  gaps = words.size - 1
+  extra_gap = if gaps == 0 { 0 } else { min(spare / gaps, max_extra_gap) }
+  indent = (spare - extra_gap * gaps) / 2
+  for index, edit word in words { word.span = moved(word.span, indent + index * extra_gap) }
+}
+
 fn set_row(sentence: Sentence, shape: Shape, line: Line) -> Row {
   Line { start, end } = line
   var cells = List<Cell>(), words = List<Word>()
@@ -92,6 +103,8 @@ fn set_row(sentence: Sentence, shape: Shape, line: Line) -> Row {
     words.push(Word { text: sentence.words[index], span })
   }
 
+  spare = (cells.last()?.span.right else 0) - (words.last()?.span.right else 0)
+  if spare > 0 { spread(edit words, spare) }
   Row { line, cells, words }
 }
 

@@ -41,3 +41,15 @@ test "an item that's wider than a line is reported, with the width that it needs
     message: "\"unquestionably\" needs a page that's 1 pixel wider",
   }
 }
+
+test "a narrow translation is spread a little, and centered under its parts" {
+  row = space(sentence_of("wasi-yki-kuna-pi", "house-2-PL-LOC", "at home"), 500).rows[0]
+  expect row.words[1].span.left - row.words[0].span.right == 24
+  room_on_right = row.cells[3].span.right - row.words[1].span.right
+  expect 0 <= room_on_right - row.words[0].span.left <= 1
+}
+
+test "a wide translation starts at the margin, with ordinary gaps" {
+  words = space(sentence_of("kan", "be", "there happens to be"), 500).rows[0].words
+  expect words[0].span.left == 0 and words[1].span.left - words[0].span.right == 6
+}
