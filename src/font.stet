@@ -10,6 +10,7 @@ pub table Style | pixels: Int | is_bold: Bool {
   gloss         | 12          | false
   translation   | 16          | false
   marker        | 11          | true
+  abbreviation  | 12          | true
   note          | 12          | false
 }
 

@@ -1,5 +1,6 @@
 // Reads the learner's file, in which each line is a label, a colon and a value.
 import unicode
+import ./abbreviations { Glossary }
 import ./breaks { Link }
 import ./links
 import ./parts { Part }
@@ -11,14 +12,14 @@ pub data Sentence {
   links: List<Link>,  // No link is listed twice.
 }
 
-pub data Lesson { title: Text?, sentences: List<Sentence> }
+pub data Lesson { title: Text?, glossary: Glossary, sentences: List<Sentence> }
 
 pub data Mistake { line_number: Int, message: Text }
 
 // Every mistake that was found, in the order of the file.
 pub data Mistakes { all: List<Mistake> }
 
-type Label = title | quechua | gloss | translation | links
+type Label = title | abbreviation | quechua | gloss | translation | links
 
 // The value on one line.
 type Entry { line_number: Int, text: Text }
@@ -31,7 +32,7 @@ type Draft {
   links: List<Entry> = [],
 }
 
-type Reader { title: Entry? = none, drafts: List<Draft> = [] }
+type Reader { title: Entry? = none, glossary: Glossary = Glossary(), drafts: List<Draft> = [] }
 
 fn Entry.mistake(self, message: Str) -> Mistake { Mistake { line_number: @line_number, message } }
 
@@ -76,6 +77,7 @@ fn Reader.add(edit self, line: Entry) {
   (label, entry) = split_label(line)
   match label {
     :title => set_once(edit @title, label, entry)
+    :abbreviation => @glossary.define(entry.text) catch e { fail entry.mistake(e.message) }
     :quechua => @drafts.push(Draft { quechua: entry })
     :gloss => set_once(edit @drafts[@current(entry)].gloss, label, entry)
     :translation => set_once(edit @drafts[@current(entry)].translation, label, entry)
@@ -149,5 +151,20 @@ pub fn read(source: Str) -> Lesson {
     fail Mistakes { all: mistakes.sorted_by(it => it.line_number) }
   }
 
-  Lesson { title: reader.title?.text, sentences }
+  Lesson { title: reader.title?.text, glossary: reader.glossary, sentences }
+}
+
+// Returns a warning for the first use of each abbreviation that the key can't explain.
+pub fn Lesson.warnings(self) -> List<Mistake> {
+  var seen = Set<Text>(), found = List<Mistake>()
+  for sentence in @sentences {
+    for name in sentence.parts.flat_map(it => @glossary.used_in(it.gloss)) {
+      if @glossary.meaning(name) is none and seen.add(name) {
+        message = "warning: {name} isn't defined, so add \"abbreviation: {name} = MEANING\""
+        found.push(Mistake { line_number: sentence.line_number, message })
+      }
+    }
+  }
+
+  found
 }

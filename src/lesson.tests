@@ -43,7 +43,7 @@ test "the mistakes of all sentences are reported, in the order of their lines" {
     `13: there's no word "in"`,
     `13: there's no part "kuna"`,
     `14: expected a colon and some text after "links"`,
-    "15: expected the line to begin with one of title: quechua: gloss: translation: links:",
+    "15: expected the line to begin with one of title: abbreviation: quechua: gloss: translation: links:",
   ]
 }
 

@@ -16,7 +16,8 @@ fn run(options: Options) {
   input = io.reader_or_stdin(options.file?.path()).read_all()
   source = lesson.read(lesson.decode(input))
   sentences = pages.space_sentences(source, options.width)
-  io.write_stdout(pages.draw(source.title, sentences, options.width))
+  report(options, source.warnings())
+  io.write_stdout(pages.draw(source, sentences, options.width))
 }
 
 fn report(options: Options, mistakes: [lesson.Mistake]) {

@@ -46,3 +46,12 @@ test "the learner's text can't become markup" with scenarios {
     expect run_command("", input: "title: <b>&\n{house}").stdout.contains(">&lt;b&gt;&amp;</text>")
   })
 }
+
+test "an undefined abbreviation gets one warning, and the page is still drawn" with scenarios {
+  with_tool(() => {
+    result = run_command("", input: house + house.replace("LOC", "INE").repeat(2))
+    expect result.exit_code == 0 and result.stdout.contains(">INE</text>")
+    expect result.stderr
+      == "<stdin>:5: warning: INE isn't defined, so add \"abbreviation: INE = MEANING\"\n"
+  })
+}

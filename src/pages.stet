@@ -1,5 +1,6 @@
 // Puts a lesson's sentences together on a page.
 import ./drawing
+import ./key
 import ./lesson { Lesson, Mistake, Mistakes }
 import ./spacing { Spaced }
 import ./svg { Block, Pen }
@@ -25,9 +26,9 @@ pub fn space_sentences(source: Lesson, page_width: Pixels) -> List<Spaced> {
   spaced
 }
 
-pub fn draw(title: Text?, sentences: [Spaced], width: Pixels) -> Text {
+pub fn draw(source: Lesson, sentences: [Spaced], width: Pixels) -> Text {
   var page = Block { height: margin }
-  if title is some(text) {
+  if source.title is some(text) {
     page.append(svg.paragraph(text, :title, -gutter, width - 2 * margin))
     page.height += gap_between_rows
   }
@@ -43,6 +44,9 @@ pub fn draw(title: Text?, sentences: [Spaced], width: Pixels) -> Text {
     }
   }
 
+  glosses = source.sentences.flat_map(sentence => sentence.parts.map(it => it.gloss))
+  names = Set.of(glosses.flat_map(gloss => source.glossary.used_in(gloss)))
+  page.append(key.draw(names, source.glossary, width - 2 * margin - gutter))
   page.height += margin
   svg.document(page, width, margin + gutter)
 }

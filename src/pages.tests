@@ -108,7 +108,8 @@ fn Sample.source(self) -> Text {
 }
 
 fn page_of(source: Str, width: Pixels) -> Text {
-  draw(none, space_sentences(lesson.read(source), width), width)
+  entered = lesson.read(source)
+  draw(entered, space_sentences(entered, width), width)
 }
 
 test "each tier reads as it was entered, and each part is above its gloss" (
@@ -166,4 +167,23 @@ test "a bundle that's partly cut has both a line and markers" {
   page = page_of(source, 300)
   expect drawn_links(page) == [("aaaaaaaaaaaa", "w")]
   expect marked(page) == [["w", "-bbbbbbbbbbbb"]]
+}
+
+test "the key explains each abbreviation that's used, once and in order" {
+  source = """
+    abbreviation: NARR = narrative past
+    abbreviation: UNUSED = never seen
+    quechua: ka-sqa-ku-m-si
+    gloss: be-NARR-3PL-XYZ-PL
+    translation: they were
+    """
+  page = page_of(source, 794)
+  expect labels(page, "abbreviation").map(label => label.text) == ["3", "NARR", "PL", "XYZ"]
+  expect labels(page, "note").map(label => label.text)
+    == ["(1)", "Abbreviations", "third person", "narrative past", "plural", "(not defined)"]
+}
+
+test "a page with no abbreviations has no key" {
+  expect not page_of("quechua: wasi\ngloss: house\ntranslation: home", 794)
+    .contains("Abbreviations")
 }

@@ -41,6 +41,10 @@ pub fn paragraph(text: Str, style: Style, left: Int, width: Int) -> Block {
   block
 }
 
+pub fn rule(y: Int, width: Int) -> Html {
+  "<rect y='{y}' width='{width}' height='1' fill='#d5d8dd'/>\n"
+}
+
 // Returns a whole SVG file, which is as tall as `content`. Its x of 0 is `margin` from the edge.
 pub fn document(content: Block, width: Int, margin: Int) -> Text {
   height = content.height

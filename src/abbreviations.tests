@@ -1,0 +1,27 @@
+test "abbreviations are found between any punctuation, and after a person" {
+  expect Glossary {}.used_in("-1PL.INCL>3:go_(XYZ)") == ["1", "PL", "INCL", "3", "XYZ"]
+}
+
+test "ordinary words and numbers aren't abbreviations" {
+  expect Glossary {}.used_in(each("I", "Cusco", "go.out", "3rd", "12", "1ñ", "家", "?")).is_empty()
+}
+
+test "the learner's definitions add to the standard ones, and replace them" {
+  var glossary = Glossary {}
+  for definition in ["DIR = directional", "sg=singular", "12 = you and I", "1O = me"] {
+    glossary.define(definition)
+  }
+
+  expect glossary.used_in("1sg.12.1O") == ["1", "sg", "12", "1O"]
+  expect glossary.meaning("DIR") == "directional"
+  expect glossary.meaning("PL") == "plural"
+  expect glossary.meaning("XYZ") is none
+  expect glossary.define("DIR = direct") fails BadDefinition { message: "DIR is already defined" }
+}
+
+test "a definition that no gloss could match is refused" {
+  var glossary = Glossary {}
+  expect glossary.define(
+    each("DIR", "DIR =", "= x", "A B = x", "1.POSS = my")
+  ) fails BadDefinition { .. }
+}
