@@ -17,7 +17,8 @@ fn run(options: Options) {
   source = lesson.read(lesson.decode(input))
   sentences = pages.space_sentences(source, options.width)
   report(options, source.warnings())
-  io.write_stdout(pages.draw(source, sentences, options.width))
+  paper = pages.Paper { width: options.width, height: none }
+  io.write_stdout(pages.draw(source, sentences, paper)[0])
 }
 
 fn report(options: Options, mistakes: [lesson.Mistake]) {

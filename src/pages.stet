@@ -1,4 +1,6 @@
-// Puts a lesson's sentences together on a page.
+// Fills pages with a lesson's sentences, and gives each page its own key.
+import markup
+import ./abbreviations { Glossary }
 import ./drawing
 import ./key
 import ./lesson { Lesson, Mistake, Mistakes }
@@ -11,13 +13,15 @@ pub type Pixels = Int where 300 <= it <= 10_000
 
 const margin = 40
 const gutter = 32  // Sentence numbers hang here, to the left of the rows.
-const gap_between_rows = 22
-const gap_between_sentences = 36
+const gap_between_rows = 26
+const gap_between_sentences = 40
+
+fn line_width(page_width: Pixels) -> Size { page_width - 2 * margin - gutter }
 
 pub fn space_sentences(source: Lesson, page_width: Pixels) -> List<Spaced> {
   var spaced = List<Spaced>(), mistakes = List<Mistake>()
   for sentence in source.sentences {
-    spaced.push(spacing.space(sentence, page_width - 2 * margin - gutter)) catch mistake {
+    spaced.push(spacing.space(sentence, line_width(page_width))) catch mistake {
       mistakes.push(mistake)
     }
   }
@@ -26,27 +30,125 @@ pub fn space_sentences(source: Lesson, page_width: Pixels) -> List<Spaced> {
   spaced
 }
 
-pub fn draw(source: Lesson, sentences: [Spaced], width: Pixels) -> Text {
-  var page = Block { height: margin }
-  if source.title is some(text) {
-    page.append(svg.paragraph(text, :title, -gutter, width - 2 * margin))
-    page.height += gap_between_rows
+// With no height, there's one page, which is as tall as it has to be.
+pub data Paper { width: Pixels, height: Pixels? }
+
+// A drawn row, and what the foot of its page has to explain.
+data Strip {
+  block: Block,
+  sentence_number: Int,
+  begins_sentence: Bool,
+  abbreviations: List<Text>,
+  has_markers: Bool,
+}
+
+data Page { title: Block = Block { height: 0 }, strips: List<Strip> = [] }
+
+fn strips_of(sentence: Spaced, sentence_number: Int, glossary: Glossary) -> List<Strip> {
+  var strips = List<Strip>()
+  for index, row_ties in ties.by_row(sentence) {
+    row = sentence.rows[index]
+    strips.push(Strip {
+      block: drawing.draw_row(row, row_ties),
+      sentence_number,
+      begins_sentence: index == 0,
+      abbreviations: row.cells.flat_map(cell => glossary.used_in(cell.part.gloss)),
+      has_markers: row_ties.any(tie => not tie.marker.is_empty()),
+    })
   }
 
+  strips
+}
+
+fn gutter_note(text: Str, y: Int) -> Html {
+  Pen { style: :note, x: -10, y, anchor: :end, color: svg.faint_ink }.write(text)
+}
+
+fn Page.body(self, width: Pixels) -> Block {
+  var body = Block { height: margin }
+  body.append(@title)
+  for index, strip in @strips {
+    if index > 0 and strip.begins_sentence {
+      body.shapes.push(svg.rule(body.height + gap_between_sentences / 2, line_width(width)))
+      body.height += gap_between_sentences
+    } else if index > 0 {
+      body.height += gap_between_rows
+    }
+
+    if index == 0 or strip.begins_sentence {
+      body.shapes.push(gutter_note("({strip.sentence_number})", body.height + 19))
+      if not strip.begins_sentence { body.shapes.push(gutter_note("cont.", body.height + 36)) }
+    }
+
+    body.append(strip.block)
+  }
+
+  body
+}
+
+fn Page.foot(self, width: Pixels, glossary: Glossary) -> Block {
+  names = Set.of(@strips.flat_map(strip => copy strip.abbreviations))
+  var foot = key.draw(names, glossary, line_width(width))
+  if @strips.any(strip => strip.has_markers) {
+    legend = "Within a sentence, matching letters mark a link that crosses a line break."
+    foot.height += 12
+    foot.append(svg.paragraph(legend, :note, 0, line_width(width)))
+  }
+
+  foot.height += margin
+  foot
+}
+
+// More rows may also mean a longer key, so this measures the whole page that they'd make.
+fn Page.has_room(self, more: [Strip], paper: Paper, glossary: Glossary) -> Bool {
+  height = paper.height else return true
+  fuller = Page { title: @title, strips: @strips + more }
+  fuller.body(paper.width).height + fuller.foot(paper.width, glossary).height <= height
+}
+
+fn title_block(title: Text?, width: Pixels) -> Block {
+  text = title else return Block { height: 0 }
+  var block = svg.paragraph(text, :title, -gutter, width - 2 * margin)
+  block.height += gap_between_rows
+  block
+}
+
+// A sentence begins a new page if that keeps it whole. Every page gets at least one row.
+fn fill_pages(source: Lesson, sentences: [Spaced], paper: Paper) -> List<Page> {
+  var pages = List<Page>(), page = Page { title: title_block(source.title, paper.width) }
   for index, sentence in sentences {
-    if index > 0 { page.height += gap_between_sentences }
-    pen = Pen { style: :note, x: -10, y: page.height + 19, anchor: :end, color: svg.faint_ink }
-    page.shapes.push(pen.write("({index + 1})"))
-    row_ties = ties.by_row(sentence)
-    for row_index, row in sentence.rows {
-      if row_index > 0 { page.height += gap_between_rows }
-      page.append(drawing.draw_row(row, row_ties[row_index]))
+    strips = strips_of(sentence, index + 1, source.glossary)
+    fits_one_page = Page {}.has_room(strips, paper, source.glossary)
+    for strip in strips {
+      needed = if strip.begins_sentence and fits_one_page { copy strips } else { [strip] }
+      if not page.strips.is_empty() and not page.has_room(needed, paper, source.glossary) {
+        pages.push(replace(edit page, Page {}))
+      }
+
+      page.strips.push(strip)
     }
   }
 
-  glosses = source.sentences.flat_map(sentence => sentence.parts.map(it => it.gloss))
-  names = Set.of(glosses.flat_map(gloss => source.glossary.used_in(gloss)))
-  page.append(key.draw(names, source.glossary, width - 2 * margin - gutter))
-  page.height += margin
-  svg.document(page, width, margin + gutter)
+  pages + [page]
+}
+
+// Returns the SVG of each page. A page that's too short for one row and its key is made taller.
+pub fn draw(source: Lesson, sentences: [Spaced], paper: Paper) -> List<Text> {
+  pages = fill_pages(source, sentences, paper)
+  var files = List<Text>()
+  for index, page in pages {
+    var sheet = page.body(paper.width)
+    foot = page.foot(paper.width, source.glossary)
+    if paper.height is some(height) { sheet.height = max(sheet.height, height - foot.height) }
+    sheet.append(foot)
+    if pages.size > 1 {
+      x = line_width(paper.width)
+      pen = Pen { style: :note, x, y: sheet.height - 18, anchor: :end, color: svg.faint_ink }
+      sheet.shapes.push(pen.write("Page {index + 1} of {pages.size}"))
+    }
+
+    files.push(svg.document(sheet, paper.width, margin + gutter))
+  }
+
+  files
 }

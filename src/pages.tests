@@ -107,9 +107,13 @@ fn Sample.source(self) -> Text {
     """
 }
 
-fn page_of(source: Str, width: Pixels) -> Text {
+fn pages_of(source: Str, paper: Paper) -> List<Text> {
   entered = lesson.read(source)
-  draw(entered, space_sentences(entered, width), width)
+  draw(entered, space_sentences(entered, paper.width), paper)
+}
+
+fn page_of(source: Str, width: Pixels) -> Text {
+  pages_of(source, Paper { width, height: none })[0]
 }
 
 test "each tier reads as it was entered, and each part is above its gloss" (
@@ -186,4 +190,59 @@ test "the key explains each abbreviation that's used, once and in order" {
 test "a page with no abbreviations has no key" {
   expect not page_of("quechua: wasi\ngloss: house\ntranslation: home", 794)
     .contains("Abbreviations")
+}
+
+fn texts(page: Str, class: Str) -> List<Text> { labels(page, class).map(label => label.text) }
+
+fn height_of(page: Str) -> F64 { number(attribute(page, "height")) }
+
+// At the narrowest width, this takes a row for each of its parts.
+fn tall_sentence(glosses: [Str]) -> Text {
+  forms = glosses.map(_ => "mmmmmmmm").join(" ")
+  "quechua: {forms}\ngloss: {glosses.join(" ")}\ntranslation: w\n"
+}
+
+test "a sentence moves to the next page if that keeps it whole" {
+  source = tall_sentence(["a", "b"]) + tall_sentence(["c", "d"])
+  sheets = pages_of(source, Paper { width: 300, height: 360 })
+  expect sheets.map(page => texts(page, "gloss").join(" ")) == ["a b", "c d"]
+  expect texts(sheets[1], "note") == ["(2)", "Page 2 of 2"]
+}
+
+test "a sentence that's taller than a page starts where it is, and is continued" {
+  source = tall_sentence(["a"]) + tall_sentence(["b", "c", "d", "e", "f"])
+  sheets = pages_of(source, Paper { width: 300, height: 360 })
+  expect sheets.map(page => texts(page, "gloss").join(" ")) == ["a b c", "d e f"]
+  expect texts(sheets[1], "note") == ["(2)", "cont.", "Page 2 of 2"]
+}
+
+test "a page grows if one row and its key don't fit" {
+  source = "abbreviation: X = {"long ".repeat(90)}\n{tall_sentence(["X"])}"
+  sheets = pages_of(source, Paper { width: 300, height: 300 })
+  expect sheets.size == 1 and height_of(sheets[0]) > 300.0
+}
+
+test "pages keep every row in order, and each has the key to its own rows" (counts: [Count; 3]) {
+  names: List<Text> = ["ABL", "ACC", "DIM", "GEN", "LOC", "NEG", "PL", "TOP"]
+  var source = "title: A title that takes several lines\n"
+  var forms = List<Text>()
+  var words = List<Text>()
+  for count in counts {
+    var sample = any_sample(count, 1 + Sim.below(12))
+    for edit gloss in sample.glosses { gloss += ".{sim.one_of(names)}" }
+    source += sample.source()
+    forms += sample.forms
+    words += sample.words
+  }
+
+  height = 550 + Sim.below(600)
+  sheets = pages_of(source, Paper { width: 300 + Sim.below(500), height })
+  expect sheets.flat_map(page => texts(page, "form")) == forms
+  expect sheets.flat_map(page => texts(page, "translation")) == words
+  for page in sheets {
+    used = names.filter(name => texts(page, "gloss").any(gloss => gloss.ends_with(".{name}")))
+    expect texts(page, "abbreviation") == used
+    expect height_of(page) == F64(height) and not rows_of(page).is_empty()
+    expect page.contains(">Within a sentence") == page.contains("class='marker'")
+  }
 }
