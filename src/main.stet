@@ -1,24 +1,73 @@
 // The wordparts command. This is the only module that reads or writes anything.
 import cli
 import io
+import ./breaks
 import ./lesson
-import ./pages { Pixels }
+import ./pages { Paper, Pixels }
+import ./spacing { Spaced }
+
+const a4_width = 794
+const a4_height = 1123
 
 // Draws Quechua sentences with their glosses and translations, as SVG study pages.
 data Options {
-  file: cli.File?,      // the lesson, or standard input if it's left out
-  width: Pixels = 794,  // the width of a page
+  file: cli.File?,           // the lesson, or standard input if it's left out
+  out: cli.File?,            // save the pages in this folder, instead of printing one long page
+  width: Pixels = a4_width,  // the width of a page
+  height: Pixels?,           // the height of a saved page, which is A4's if it's left out
+} where height is none or out is not none, "--height needs --out"
+
+Options is cli.Cli {
+  file as "FILE", out as "-o --out FOLDER", width as "--width PIXELS", height as "--height PIXELS"
 }
 
-Options is cli.Cli { file as "FILE", width as "--width PIXELS" }
+type WouldOverwriteLesson {}
+
+fn page_name(number: Int) -> Text { "page-{number.zero_pad(3)}.svg" }
+
+fn save_pages(files: [Text], folder: Path, lesson_file: cli.File?) {
+  if lesson_file is some(file) {
+    for number in 1..=files.size {
+      if io.is_same_file(file.path(), "{folder}/{page_name(number)}") {
+        fail WouldOverwriteLesson {}
+      }
+    }
+  }
+
+  io.make_folders(folder)
+  for index, svg in files { io.save("{folder}/{page_name(index + 1)}", svg) }
+
+  // A later page may belong to another lesson, so it isn't ours to remove.
+  next = page_name(files.size + 1)
+  if io.exists("{folder}/{next}") {
+    io.print_error("wordparts: warning: the pages from {next} on are left from an earlier run")
+  }
+}
+
+fn summary(source: lesson.Lesson, sentences: [Spaced], page_count: Int) -> Text {
+  var cut = 0
+  for index, sentence in source.sentences {
+    cut += breaks.count_cut(sentence.links, sentences[index].rows.map(row => row.line))
+  }
+
+  links = source.sentences.sum(sentence => sentence.links.size).with_noun("link", "links")
+  lines = sentences.sum(sentence => sentence.rows.size).with_noun("line", "lines")
+  "Saved {page_count.with_noun("page", "pages")} with {lines}. Breaks cut {cut} of {links}."
+}
 
 fn run(options: Options) {
   input = io.reader_or_stdin(options.file?.path()).read_all()
   source = lesson.read(lesson.decode(input))
   sentences = pages.space_sentences(source, options.width)
   report(options, source.warnings())
-  paper = pages.Paper { width: options.width, height: none }
-  io.write_stdout(pages.draw(source, sentences, paper)[0])
+  if options.out is some(folder) {
+    paper = Paper { width: options.width, height: options.height else a4_height }
+    files = pages.draw(source, sentences, paper)
+    save_pages(files, folder.path(), options.file)
+    Console.print(summary(source, sentences, files.size))
+  } else {
+    io.write_stdout(pages.draw(source, sentences, Paper { width: options.width, height: none })[0])
+  }
 }
 
 fn report(options: Options, mistakes: [lesson.Mistake]) {
@@ -36,6 +85,7 @@ fn main() -> u8 {
         report(options, mistakes.all)
         1
       }
+      WouldOverwriteLesson(_) => io.report(2, "wordparts: a page would overwrite the lesson")
       io.Error(reason) => io.report(2, "wordparts: {reason}")
     }
   }

@@ -1,5 +1,5 @@
 // These tests run the real main on a simulated machine.
-import server/scenarios { CommandResult, run_command, write_file }
+import server/scenarios { CommandResult, read_file, run_command, write_file }
 
 const house = "quechua: wasi-pi\ngloss: house-LOC\ntranslation: at home\nlinks: pi > at\n"
 
@@ -38,6 +38,7 @@ test "a missing file or a wrong option exits with 2" with scenarios {
     expect run_command("x")
       == CommandResult { exit_code: 2, stderr: "wordparts: \"x\": no such file or folder\n" }
     expect run_command("in --width 299").exit_code == 2
+    expect run_command("in --height 500").stderr.contains("--height needs --out")
   })
 }
 
@@ -53,5 +54,42 @@ test "an undefined abbreviation gets one warning, and the page is still drawn" w
     expect result.exit_code == 0 and result.stdout.contains(">INE</text>")
     expect result.stderr
       == "<stdin>:5: warning: INE isn't defined, so add \"abbreviation: INE = MEANING\"\n"
+  })
+}
+
+test "pages are saved in a new folder, and summed up" with scenarios {
+  with_tool(() => {
+    split = "quechua: mmmmmmmm-mmmmmmmm\ngloss: a-b\ntranslation: w\nlinks: #1 #2 > w\n"
+    expect run_command("-o new/pages --width 300 --height 300", input: split + house)
+      == CommandResult { stdout: "Saved 3 pages with 3 lines. Breaks cut 1 of 3 links.\n" }
+    expect (read_file("new/pages/page-003.svg") else "").contains(">wasi</text>")
+    expect read_file("new/pages/page-004.svg") is none
+  })
+}
+
+test "a lesson with a mistake leaves the earlier pages as they were" with scenarios {
+  with_tool(() => {
+    expect run_command("in -o pages").exit_code == 0
+    before = read_file("pages/page-001.svg")
+    expect run_command("-o pages", input: "{house}quechua: kan").exit_code == 1
+    expect before is not none and read_file("pages/page-001.svg") == before
+  })
+}
+
+test "pages that are left from a longer lesson are kept, with a warning" with scenarios {
+  with_tool(() => {
+    expect run_command("-o pages", input: house.repeat(9)).exit_code == 0
+    expect run_command("in -o pages").stderr
+      == "wordparts: warning: the pages from page-002.svg on are left from an earlier run\n"
+    expect read_file("pages/page-002.svg") is not none
+  })
+}
+
+test "the lesson is never overwritten" with scenarios {
+  with_tool(() => {
+    write_file("page-001.svg", house)
+    expect run_command("page-001.svg -o .")
+      == CommandResult { exit_code: 2, stderr: "wordparts: a page would overwrite the lesson\n" }
+    expect read_file("page-001.svg") == house
   })
 }
