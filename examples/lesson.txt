@@ -11,6 +11,11 @@ gloss:       not=DIR know-1SG=NEG
 translation: I do not know.
 links:       mana chu > do not; yacha > know; ni > I
 
+quechua:     Yanapa-wa-na-yki-paq=mi hamu-rqa-ni.
+gloss:       help-1SG.OBJ-NMLZ-2SG-PURP=DIR come-PST-1SG
+translation: I came so that you would help me.
+links:       yanapa > help; wa > me; na paq > so that would; yki > you; hamu rqa > came; ni > I
+
 quechua:     Qayna p'unchaw mama-y-pa ñaña-n hatun qhatu-pi ranti-sqa-n papa-kuna-ta wawa-n-kuna-paq wayk'u-rqa-n.
 gloss:       previous day mother-1SG.POSS-GEN sister-3.POSS big market-LOC buy-NMLZ-3.POSS potato-PL-ACC child-3.POSS-PL-BEN cook-PST-3
 translation: Yesterday my mother's sister cooked for her children the potatoes that she had bought at the big market.
@@ -24,8 +29,3 @@ gloss:       rain-DS-3=TOP not=DIR field-1PL.INCL.POSS-ALL work-AG go-1PL.INCL.F
 translation: We will not go to our field to work if it rains.
 links:       para > rains; pti > if; n > it; mana chu > not; chakra > field; nchik > our
 links:       man > to#1; llamk'a > work; q > to#2; ri > go; sunchik > we will
-
-quechua:     Yanapa-wa-na-yki-paq=mi hamu-rqa-ni.
-gloss:       help-1SG.OBJ-NMLZ-2SG-PURP=DIR come-PST-1SG
-translation: I came so that you would help me.
-links:       yanapa > help; wa > me; na paq > so that would; yki > you; hamu rqa > came; ni > I
