@@ -33,7 +33,17 @@ fn mismatch_message(word: Pieces, gloss: Pieces) -> Text {
   "\"{word.join("")}\" has {parts}, but its gloss \"{gloss.join("")}\" has {gloss.size}"
 }
 
+spec fn counts_match(words: [Pieces], glosses: [Pieces]) -> Bool {
+  words.size == glosses.size and every at in 0..words.size { words[at].size == glosses[at].size }
+}
+
+spec fn all_pieces(words: [Pieces]) -> [Text] { words.flat_map(word => word) }
+
 fn pair(words: [Pieces], glosses: [Pieces]) -> List<Part> {
+  claim succeeds == counts_match(words, glosses)
+  claim if succeeds { result.map(it => it.form) == all_pieces(words) }
+  claim if succeeds { result.map(it => it.gloss) == all_pieces(glosses) }
+
   if words.size != glosses.size {
     count = words.size.with_noun("word", "words")
     fail Unpaired { messages: ["the Quechua has {count}, but the gloss has {glosses.size}"] }
@@ -41,12 +51,20 @@ fn pair(words: [Pieces], glosses: [Pieces]) -> List<Part> {
 
   var parts = List<Part>(), messages = List<Text>()
   for at, word in words {
+    invariant messages.is_empty() == every done in 0..at { words[done].size == glosses[done].size }
+    invariant if messages.is_empty() { parts.map(it => it.form) == all_pieces(words[..at]) }
+    invariant if messages.is_empty() { parts.map(it => it.gloss) == all_pieces(glosses[..at]) }
+
     if word.size != glosses[at].size {
       messages.push(mismatch_message(word, glosses[at]))
       continue
     }
 
+    spec before = parts
     for index, form in word {
+      invariant parts.map(it => it.form) == before.map(it => it.form) + word[..index]
+      invariant parts.map(it => it.gloss) == before.map(it => it.gloss) + glosses[at][..index]
+
       parts.push(Part { form, gloss: glosses[at][index], is_suffix: index > 0 })
     }
   }

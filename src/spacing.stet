@@ -28,6 +28,8 @@ pub data Spaced { rows: List<Row>, bundles: List<Bundle> }
 pub fn middle(span: Span) -> Size { (span.left + span.right) / 2 }
 
 fn part_spans(glossed: [Part]) -> List<Span> {
+  claim result.size == glossed.size
+
   var spans = List<Span>(), right = 0
   for piece in glossed {
     left = right + if piece.is_suffix { gap_between_parts } else { gap_between_quechua_words }
@@ -40,6 +42,8 @@ fn part_spans(glossed: [Part]) -> List<Span> {
 }
 
 fn word_spans(words: [Text], bundled: [Bundle]) -> List<Span> {
+  claim result.size == words.size
+
   var spans = List<Span>(), right = 0
   for index, word in words {
     left = right + gap_between_words
@@ -83,6 +87,8 @@ fn moved(span: Span, by: Int) -> Span { Span { left: span.left + by, right: span
 // A translation is usually narrower than its glossed Quechua. Spreading and centering it in the
 // spare width makes its links steeper, and so easier to follow.
 fn spread(edit words: List<Word>, spare: Size) {
+  claim words.map(word => word.text) == (old words).map(word => word.text)
+
   if words.is_empty() { return }
   gaps = words.size - 1
   extra_gap = if gaps == 0 { 0 } else { min(spare / gaps, max_extra_gap) }
@@ -90,15 +96,32 @@ fn spread(edit words: List<Word>, spare: Size) {
   for index, edit word in words { word.span = moved(word.span, indent + index * extra_gap) }
 }
 
+// The row has just the parts and words that its line calls for, in order.
+pub spec fn is_row_of(sentence: Sentence, row: Row) -> Bool {
+  Line { start, end } = row.line
+  start.part <= end.part <= sentence.parts.size
+    and start.word <= end.word <= sentence.words.size
+    and row.cells.map(cell => cell.part) == sentence.parts[start.part..end.part]
+    and row.words.map(word => word.text) == sentence.words[start.word..end.word]
+}
+
 fn set_row(sentence: Sentence, shape: Shape, line: Line) -> Row {
+  require line.start.part <= line.end.part <= sentence.parts.size
+  require line.start.word <= line.end.word <= sentence.words.size
+  claim result.line == line and is_row_of(sentence, result)
+
   Line { start, end } = line
   var cells = List<Cell>(), words = List<Word>()
   for index in start.part..end.part {
+    invariant cells.map(cell => cell.part) == sentence.parts[start.part..index]
+
     span = moved(shape.parts[index], -shape.parts[start.part].left)
     cells.push(Cell { part: sentence.parts[index], span })
   }
 
   for index in start.word..end.word {
+    invariant words.map(word => word.text) == sentence.words[start.word..index]
+
     span = moved(shape.words[index], -shape.words[start.word].left)
     words.push(Word { text: sentence.words[index], span })
   }
@@ -108,10 +131,29 @@ fn set_row(sentence: Sentence, shape: Shape, line: Line) -> Row {
   Row { line, cells, words }
 }
 
+pub spec fn all_parts(rows: [Row]) -> [Part] {
+  rows.flat_map(row => row.cells.map(cell => cell.part))
+}
+
+pub spec fn all_words(rows: [Row]) -> [Text] {
+  rows.flat_map(row => row.words.map(word => word.text))
+}
+
 pub fn space(sentence: Sentence, line_width: Size) -> Spaced {
+  claim if succeeds { all_parts(result.rows) == sentence.parts }
+  claim if succeeds { all_words(result.rows) == sentence.words }
+
   bundled = bundles.gather(sentence.links, sentence.parts.size)
   shape = shape_of(sentence, bundled, line_width)
   check_widths(sentence, shape)
-  rows = breaks.choose_lines(shape).map(line => set_row(sentence, shape, line))
+  lines = breaks.choose_lines(shape)
+  var rows = List<Row>()
+  for at, line in lines {
+    invariant all_parts(rows) == sentence.parts[..if at == 0 { 0 } else { lines[at - 1].end.part }]
+    invariant all_words(rows) == sentence.words[..if at == 0 { 0 } else { lines[at - 1].end.word }]
+
+    rows.push(set_row(sentence, shape, line))
+  }
+
   Spaced { rows, bundles: bundled }
 }
