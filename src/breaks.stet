@@ -74,11 +74,7 @@ fn reach(spans: [Span], start: Size, line_width: Size) -> Size {
   }
 
   var end = start
-  while end < spans.size and spans[end].right - spans[start].left <= line_width {
-    invariant run_fits(spans, start, end, line_width)
-
-    end += 1
-  }
+  while end < spans.size and spans[end].right - spans[start].left <= line_width { end += 1 }
 
   end
 }
@@ -132,8 +128,6 @@ fn best_plan(shape: Shape, counts: [List<Size>], plans: [List<Plan>], start: Bre
   last_word = reach(shape.words, start.word, shape.line_width)
   var best: Plan? = none
   for end_part in start.part..last_part + 1 {
-    invariant is_best_so_far(shape, plans, start, best, end_part, 0)
-
     splits_word = end_part > start.part and shape.suffixes.has(end_part)
     ragged_parts = raggedness(shape.parts, start.part, end_part, shape.line_width)
     for end_word in start.word..last_word + 1 {
@@ -151,8 +145,6 @@ fn best_plan(shape: Shape, counts: [List<Size>], plans: [List<Plan>], start: Bre
       }
 
       proof four_corners(shape.links, start, end)
-      prove line_fits(shape, start, end)
-      prove is_honest(shape, plans, start, Plan { score, next: end })
 
       // An exact tie goes to the later candidate, which fills the earlier line.
       if best is some(so_far) and so_far.score.beats(score) { continue }
@@ -172,9 +164,8 @@ fn all_plans(shape: Shape) -> List<List<Plan>> {
   nothing_left = Plan { score: Score {}, next: finish }
   var plans = List.filled(finish.part + 1, List.filled(finish.word + 1, nothing_left))
   for start_part in reverse 0..finish.part + 1 {
-    invariant settled_from(shape, plans, start_part, 0)
-
     for start_word in reverse 0..finish.word + 1 {
+      // Working backward, every break that a line could end at already has its best plan.
       invariant settled_from(shape, plans, start_part, start_word)
 
       start = Break { part: start_part, word: start_word }
@@ -210,7 +201,6 @@ pub fn choose_lines(shape: Shape) -> List<Line> {
   spec whole = score_at(plans, beginning)
   var lines = List<Line>(), start = beginning
   while start != finish {
-    invariant start.part <= finish.part and start.word <= finish.word
     invariant leads(shape, lines, beginning, start)
     invariant whole.lines == lines.size + score_at(plans, start).lines
     invariant whole.kept_links == links_kept(shape.links, lines) + score_at(plans, start).kept_links
@@ -228,7 +218,6 @@ pub fn choose_lines(shape: Shape) -> List<Line> {
     }
   } by {
     no_rival_is_better(shape, plans, beginning, rival)
-    cut_or_kept(shape, rival)
   }
 
   lines

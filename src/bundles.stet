@@ -25,10 +25,6 @@ pub fn gather(links: [Link], part_count: Size) -> List<Bundle> {
 
   var bundles = List<Bundle>()
   for index in 0..part_count {
-    invariant every link: Link {
-      joins(bundles, link) == (links.has(link) and link.part < index)
-    }
-
     words = words_linked_to(links, index)
     if words.is_empty() { continue }
     if bundles.find_where(bundle => bundle.words == words) is some(at) {

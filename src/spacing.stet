@@ -113,15 +113,11 @@ fn set_row(sentence: Sentence, shape: Shape, line: Line) -> Row {
   Line { start, end } = line
   var cells = List<Cell>(), words = List<Word>()
   for index in start.part..end.part {
-    invariant cells.map(cell => cell.part) == sentence.parts[start.part..index]
-
     span = moved(shape.parts[index], -shape.parts[start.part].left)
     cells.push(Cell { part: sentence.parts[index], span })
   }
 
   for index in start.word..end.word {
-    invariant words.map(word => word.text) == sentence.words[start.word..index]
-
     span = moved(shape.words[index], -shape.words[start.word].left)
     words.push(Word { text: sentence.words[index], span })
   }

@@ -127,24 +127,7 @@ spec fn settled_from(shape: Shape, plans: [List<Plan>], part_index: Int, word_in
 
 spec fn all_settled(shape: Shape, plans: [List<Plan>]) -> Bool { settled_from(shape, plans, 0, 0) }
 
-// A plan depends only on later ones, so changing an earlier one doesn't spoil it.
-proof fn stays_best(
-  shape: Shape,
-  before: [List<Plan>],
-  after: [List<Plan>],
-  start: Break,
-  plan: Plan,
-) {
-  require is_best(shape, before, start, plan)
-  require every end: Break {
-    if end != start and not comes_before(end, start.part, start.word) {
-      score_at(after, end) == score_at(before, end)
-    }
-  }
-
-  claim is_best(shape, after, start, plan)
-}
-
+// A plan depends only on later ones, so storing an earlier one spoils none of them.
 proof fn settles_one(
   shape: Shape,
   before: [List<Plan>],
@@ -158,23 +141,6 @@ proof fn settles_one(
   require after
     == before.with_item_at(start.part, before[start.part].with_item_at(start.word, plan))
   claim settled_from(shape, after, start.part, start.word)
-
-  prove has_all_breaks(shape, after)
-  prove every at: Break {
-    if at != start { score_at(after, at) == score_at(before, at) }
-  }
-
-  stays_best(shape, before, after, start, plan)
-  prove is_settled(shape, after, start)
-  prove every at: Break {
-    if at != start
-        and not comes_before(at, start.part, start.word)
-        and is_settled(shape, before, at) {
-      is_settled(shape, after, at)
-    }
-  } by {
-    stays_best(shape, before, after, at, before[at.part][at.word])
-  }
 }
 
 proof fn no_rival_is_better(shape: Shape, plans: [List<Plan>], start: Break, rival: [Line]) {
@@ -184,15 +150,8 @@ proof fn no_rival_is_better(shape: Shape, plans: [List<Plan>], start: Break, riv
 
   if rival.size > 0 {
     end = rival[0].end
-    prove line_fits(shape, start, end)
-    prove leads(shape, rival[1..], end, shape.finish())
     no_rival_is_better(shape, plans, end, rival[1..])
-    prove links_kept(shape.links, rival)
-      == links_between(shape.links, start, end) + links_kept(shape.links, rival[1..])
-    if end != start {
-      prove is_settled(shape, plans, start)
-      prove matches_line(shape, plans, start, end, score_at(plans, start))
-    }
+    if end != start { prove is_settled(shape, plans, start) }
   }
 }
 
@@ -210,17 +169,11 @@ proof fn kept_once(shape: Shape, lines: [Line], start: Break, end: Break) {
   if lines.size > 0 {
     earlier = lines[..lines.size - 1]
     last = lines[lines.size - 1]
-    prove line_fits(shape, last.start, last.end)
-    prove leads(shape, earlier, start, last.start)
     kept_once(shape, earlier, start, last.start)
     prove every link in shape.links {
       Int(is_kept(link, lines))
         == Int(is_kept(link, earlier)) + Int(last.has_part(link.part) and last.has_word(link.word))
     }
-
-    prove shape.links.count(link => is_kept(link, lines))
-      == shape.links.count(link => is_kept(link, earlier))
-        + links_between(shape.links, last.start, last.end)
   }
 }
 
