@@ -246,3 +246,17 @@ test "pages keep every row in order, and each has the key to its own rows" (coun
     expect page.contains(">Within a sentence") == page.contains("class='marker'")
   }
 }
+
+const example: [u8] = embed "../examples/lesson.txt"
+
+test "a damaged lesson is either drawn or reported" (position: u16, new_byte: u8?, width: Pixels) {
+  var damaged = copy example
+  at = Int(position) % damaged.size
+  if new_byte is some(byte) { damaged[at] = byte } else { damaged.truncate(at) }
+  sheets = pages_of(lesson.decode(damaged), Paper { width, height: 600 }) catch mistakes {
+    expect not mistakes.all.is_empty()
+    return
+  }
+
+  expect sheets.all(page => page.ends_with("</svg>\n") and not rows_of(page).is_empty())
+}

@@ -1,0 +1,43 @@
+#!/usr/bin/env python3
+"""Runs the built program on a long lesson and a very long sentence, and reads its pages as XML."""
+import os
+import pathlib
+import random
+import subprocess
+import xml.etree.ElementTree as ElementTree
+
+PARTS = [("wasi", "house"), ("ñan", "road"), ("t'anta", "<bread>"), ("kuna", "PL"), ("y", "1SG.POSS")]
+WORDS = ["a", "the", "house", "R&D", '"quoted"', "niño's", "]]>"]
+
+random.seed(1)
+entered = {"form": [], "gloss": [], "translation": []}
+
+
+def sentence(size):
+    marks = [""] + random.choices([" ", "-", "-", "="], k=size - 1)
+    parts = random.choices(PARTS, k=size)
+    forms = [mark + form for mark, (form, _) in zip(marks, parts)]
+    glosses = [mark + gloss for mark, (_, gloss) in zip(marks, parts)]
+    words = random.choices(WORDS, k=size)
+    links = [f"#{part} > #{random.randint(1, size)}" for part in range(1, size + 1)]
+    entered["form"] += [form.strip() for form in forms]
+    entered["gloss"] += [gloss.strip() for gloss in glosses]
+    entered["translation"] += words
+    return (
+        f"quechua: {''.join(forms)}\ngloss: {''.join(glosses)}\n"
+        f"translation: {' '.join(words)}\nlinks: {'; '.join(links)}\n"
+    )
+
+
+lesson = "".join(sentence(20) for _ in range(500)) + sentence(1000)
+subprocess.run([os.environ["PROGRAM"], "--out", "pages"], input=lesson.encode(), check=True)
+
+shown = {tier: [] for tier in entered}
+for page in sorted(pathlib.Path("pages").iterdir()):
+    root = ElementTree.parse(page).getroot()
+    assert (root.get("width"), root.get("height")) == ("794", "1123"), page
+    for text in root.iter("{http://www.w3.org/2000/svg}text"):
+        if text.get("class") in shown:
+            shown[text.get("class")].append(text.text)
+
+assert shown == entered
