@@ -19,3 +19,21 @@
 5. The page shows exactly the links that I entered. Each is a drawn line or, if a break cuts it,
    the same marker at both ends.
 6. A page's key lists the abbreviations used on that page, and no others.
+
+## Other rules that a user would notice
+- Among breaks that tie on lines and cut links, the fewest split Quechua words win, then the most
+  evenly filled lines, and then the fuller earlier line.
+- A part or a word that's wider than a line is a mistake, which says how much wider the page has to
+  be. A word is at least 18 pixels wide for each bundle that ends on it, to leave room for markers.
+- A link's name that matches several parts or words is a mistake, and a repeated link counts once.
+- Parts share a bundle, and its color, when they're linked to exactly the same words. A part with no
+  link is gray. Colors repeat after ten bundles.
+- Marker letters start again at "a" in each sentence. A part and a word with the same letter are
+  always linked.
+- An abbreviation is a piece of a gloss that's defined or all in capitals, apart from "I". A leading
+  1, 2 or 3 is a person, so 1SG lists both 1 and SG. One that isn't defined gets a warning, and is
+  listed as "(not defined)".
+- A sentence starts a new page if that keeps it whole. A page that's too short for one line and its
+  key is made taller.
+- Saving replaces pages of the same name, one at a time. Higher-numbered pages from an earlier run
+  are left alone, with a warning.
