@@ -56,6 +56,8 @@ fn word_spans(words: [Text], bundled: [Bundle]) -> List<Span> {
 }
 
 fn shape_of(sentence: Sentence, bundled: [Bundle], line_width: Size) -> Shape {
+  claim result.links == sentence.links and result.line_width == line_width
+
   var suffixes = Set<Size>()
   for index, piece in sentence.parts {
     if piece.is_suffix { suffixes.add(index) }
@@ -138,6 +140,14 @@ pub spec fn all_words(rows: [Row]) -> [Text] {
 pub fn space(sentence: Sentence, line_width: Size) -> Spaced {
   claim if succeeds { all_parts(result.rows) == sentence.parts }
   claim if succeeds { all_words(result.rows) == sentence.words }
+  claim if succeeds {
+    result.bundles == bundles.gather(sentence.links, sentence.parts.size)
+  }
+
+  claim if succeeds {
+    result.rows.map(row => row.line)
+      == breaks.choose_lines(shape_of(sentence, result.bundles, line_width))
+  }
 
   bundled = bundles.gather(sentence.links, sentence.parts.size)
   shape = shape_of(sentence, bundled, line_width)
