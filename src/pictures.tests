@@ -1,0 +1,174 @@
+// Reads a finished SVG back as a viewer would, so that tests can look at what a learner would see.
+// It shares no code or constant with the program.
+
+// Every position is in pixels from the top left corner of the page.
+pub data Point { x: F64, y: F64 }
+
+pub data Area { left: F64, top: F64, right: F64, bottom: F64 }
+
+pub fn Area.center(self) -> Point {
+  Point { x: (@left + @right) / 2.0, y: (@top + @bottom) / 2.0 }
+}
+
+pub table Kind | is_text: Bool {
+  title        | true
+  form         | true
+  gloss        | true
+  translation  | true
+  marker       | true
+  abbreviation | true
+  note         | true
+  cell         | false
+  bar          | false
+  rule         | false
+  disc         | false
+  trunk        | false
+  branch       | false
+  stub         | false
+}
+
+// One thing that's drawn.
+pub data Mark {
+  kind: Kind,
+  color: Text,
+  area: Area,
+  points: List<Point>,  // A text's anchor on its baseline, or all the points that shape a path.
+  text: Text,
+  group: Int,  // The marks of one row have the same group.
+}
+
+pub fn Mark.start(self) -> Point { @points[0] }
+pub fn Mark.end(self) -> Point { @points[@points.size - 1] }
+
+// A page, or some of its marks. They're in the order that they're drawn.
+pub data Picture { width: F64, height: F64, marks: List<Mark> }
+
+pub fn Picture.only(self, kind: Kind) -> List<Mark> { @marks.filter(mark => mark.kind == kind) }
+pub fn Picture.texts(self, kind: Kind) -> List<Text> { @only(kind).map(mark => mark.text) }
+
+pub fn Picture.rows(self) -> List<Picture> {
+  var groups = Set<Int>()
+  for mark in @marks {
+    if mark.kind is :form | :translation { groups.add(mark.group) }
+  }
+
+  groups.keys().map(group => Picture { ..self, marks: @marks.filter(mark => mark.group == group) })
+}
+
+fn find_attribute(tag: Str, name: Str) -> Str? {
+  (_, after) = tag.cut_text(" {name}='")
+  (try after).cut('\'').0
+}
+
+fn attribute(tag: Str, name: Str) -> Text {
+  find_attribute(tag, name) else panic("no {name} in {tag}")
+}
+
+fn number(text: Str) -> F64 { text.to_float() else panic("{text} isn't a number") }
+fn measure(tag: Str, name: Str) -> F64 { number(attribute(tag, name)) }
+
+// What an element takes from the groups around it.
+data Context { origin: Point, stroke: Text, group: Int }
+
+fn Context.at(self, x: F64, y: F64) -> Point { Point { x: @origin.x + x, y: @origin.y + y } }
+
+fn Context.enter(self, tag: Str, group: Int) -> Context {
+  if find_attribute(tag, "transform") is some(transform) {
+    offset = transform.trim_prefix("translate(").trim_suffix(")").words().map(word => number(word))
+    return Context { ..self, origin: @at(offset[0], offset[1]), group }
+  }
+
+  Context { ..self, stroke: attribute(tag, "stroke") }
+}
+
+fn class_of(tag: Str) -> Kind {
+  Kind.from_name(attribute(tag, "class")) else panic("an unknown class in {tag}")
+}
+
+fn Context.read_text(self, tag: Str, text: Str) -> Mark {
+  anchor = @at(measure(tag, "x"), measure(tag, "y"))
+  width = measure(tag, "textLength")
+  left = anchor.x - match attribute(tag, "text-anchor") {
+    "start" => 0.0
+    "middle" => width / 2.0
+    "end" => width
+    else => panic("an unknown anchor in {tag}")
+  }
+
+  // This is the height of Helvetica, from the top of an Ñ to the bottom of a q.
+  size = measure(tag, "font-size")
+  area = Area {
+    left,
+    top: anchor.y - 0.92 * size,
+    right: left + width,
+    bottom: anchor.y + 0.22 * size,
+  }
+
+  color = attribute(tag, "fill")
+  Mark { kind: class_of(tag), color, area, points: [anchor], text, group: @group }
+}
+
+fn Context.outline(self, kind: Kind, color: Str, points: [Point]) -> Mark {
+  xs = points.map(point => point.x).sorted_by(x => x)
+  ys = points.map(point => point.y).sorted_by(y => y)
+  area = Area { left: xs[0], top: ys[0], right: xs[xs.size - 1], bottom: ys[ys.size - 1] }
+  Mark { kind, color, area, points, text: "", group: @group }
+}
+
+fn Context.read_rectangle(self, tag: Str) -> Mark {
+  x = number(find_attribute(tag, "x") else "0")
+  y = number(find_attribute(tag, "y") else "0")
+  height = measure(tag, "height")
+  kind: Kind = if height == 1.0 { :rule } else if height == 2.0 { :bar } else { :cell }
+  @outline(kind, attribute(tag, "fill"), [@at(x, y), @at(x + measure(tag, "width"), y + height)])
+}
+
+fn Context.read_circle(self, tag: Str) -> Mark {
+  (x, y, radius) = (measure(tag, "cx"), measure(tag, "cy"), measure(tag, "r"))
+  corners = [@at(x - radius, y - radius), @at(x + radius, y + radius)]
+  @outline(:disc, attribute(tag, "fill"), corners)
+}
+
+// A curve never leaves the area of the points that shape it.
+fn Context.read_path(self, tag: Str) -> Mark {
+  var points = List<Point>(), x = 0.0, is_y = false
+  for word in attribute(tag, "d").words() {
+    value = number(word.trim_prefix("M").trim_prefix("C").trim_prefix("V"))
+    if is_y or word.starts_with("V") {
+      points.push(@at(x, value))
+      is_y = false
+    } else {
+      x = value
+      is_y = true
+    }
+  }
+
+  @outline(class_of(tag), find_attribute(tag, "stroke") else @stroke, points)
+}
+
+// Panics at any element that it doesn't know, so that nothing is drawn behind the tests' backs.
+pub fn read(svg: Str) -> Picture {
+  var picture = Picture { width: measure(svg, "width"), height: measure(svg, "height"), marks: [] }
+  expect attribute(svg, "viewBox") == "0 0 {picture.width} {picture.height}"
+  var contexts: List<Context> = [Context { origin: Point { x: 0.0, y: 0.0 }, stroke: "", group: 0 }]
+  for index, element in svg.split('<').list()[1..] {
+    (tag, content) = element.cut('>')
+    context = contexts[contexts.size - 1]
+    match tag.cut(' ').0 {
+      "svg" | "/svg" | "/text" => {}
+      "g" => contexts.push(context.enter(tag, index))
+      "/g" => contexts.truncate(contexts.size - 1)
+      "text" => picture.marks.push(context.read_text(tag, content else ""))
+      "rect" if picture.marks.is_empty() and attribute(tag, "width") == "100%" => {
+        expect attribute(tag, "fill") == "white"
+      }
+      "rect" => picture.marks.push(context.read_rectangle(tag))
+      "circle" => picture.marks.push(context.read_circle(tag))
+      "path" => picture.marks.push(context.read_path(tag))
+      else => panic("an unknown element, {tag}")
+    }
+  }
+
+  expect contexts.size == 1 and svg.ends_with("</svg>\n")
+  picture
+}
