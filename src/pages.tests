@@ -1,14 +1,27 @@
 // These tests read a finished SVG back as a learner would, and compare that with what was entered.
 import sim
-import ./pictures { Kind, Mark, Picture }
-import ./samples { Count, any_sample, page_of, pages_of }
+import ./pictures { Area, Kind, Mark, Picture, Point }
+import ./samples { Count, any_pages, any_sample, page_of, pages_of }
 
-// Returns the part that a path leads down from, or the word that it leads up from.
+// Returns the part whose cell a path leads down from, or the word whose bar it leads up from.
 fn origin(path: Mark, row: Picture) -> Text {
-  x = path.start().x
-  tier = row.only(if path.points[1].y > path.start().y { :form } else { :translation })
-  nearest = tier.min_by(label => max(label.area.left - x, x - label.area.right))
-  (nearest else panic("the path leads from an empty tier")).text
+  Point { x, y } = path.start()
+  for index, cell in row.only(:cell) {
+    if cell.area.bottom == y and cell.area.left < x < cell.area.right {
+      return row.texts(:form)[index]
+    }
+  }
+
+  // The bars over one word are 2 pixels apart, and together they're centered on it.
+  bars = row.only(:bar).map(bar => bar.area).sorted_by(bar => bar.left)
+  var first = bars.find_where(bar => bar.top == y and bar.left < x < bar.right)
+    else panic("a path leads from nothing")
+  var last = first
+  while first > 0 and bars[first].left - bars[first - 1].right == 2.0 { first -= 1 }
+  while last + 1 < bars.size and bars[last + 1].left - bars[last].right == 2.0 { last += 1 }
+  center = ((bars[first].left + bars[last].right) / 2.0).floor()
+  word = row.only(:translation).first_where(label => label.start().x == center)
+  (word else panic("a bar is over no word")).text
 }
 
 // In a sample, only the words of the translation begin with a w.
@@ -176,6 +189,53 @@ test "pages keep every row in order, and each has the key to its own rows" (coun
     expect page.height == F64(height) and not page.rows().is_empty()
     expect page.texts(:note).any(note => note.starts_with("Within a sentence"))
       == not page.only(:marker).is_empty()
+  }
+}
+
+// A text is written on its own cell or disc.
+fn is_written_on(under: Mark, over: Mark) -> Bool {
+  (under.kind, over.kind) is (:cell, :form | :gloss) | (:disc, :marker)
+    and under.area.holds(over.area)
+}
+
+// Links may cross each other, so the tests of drawing.stet say where those may run.
+test "no text, cell, bar, rule or marker is printed over another" (counts: [Count; 3]) {
+  for page in any_pages(counts) {
+    solids = page.marks.filter(mark => mark.kind is not :trunk | :branch | :stub)
+    for index, over in solids {
+      covered = solids[..index].filter(under => under.area.overlaps(over.area))
+      expect covered.size == Int(over.kind is :form | :gloss | :marker)
+      expect covered.all(under => is_written_on(under, over))
+    }
+  }
+}
+
+test "rows run down the page, between the title and the key" (counts: [Count; 3]) {
+  for page in any_pages(counts) {
+    var bottom = page.only(:title).last()?.area.bottom else 0.0
+    for row in page.rows() {
+      expect row.top() - bottom >= 26.0
+      bottom = row.bottom()
+    }
+
+    expect page.only(:abbreviation).all(name => name.area.top > bottom)
+  }
+}
+
+// A sentence's number hangs to the left of its rows, and a page's number is below the margin.
+fn is_numbering(mark: Mark) -> Bool {
+  is_sentence_number = mark.text.trim_prefix("(").trim_suffix(")").to_int() is not none
+  mark.kind == :note
+    and (is_sentence_number or mark.text == "cont." or mark.text.starts_with("Page "))
+}
+
+test "all but the numbering is inside the margins, and that's on the page" (counts: [Count; 3]) {
+  for page in any_pages(counts) {
+    paper = Area { left: 0.0, top: 0.0, right: page.width, bottom: page.height }
+    inside = Area { left: 40.0, top: 40.0, right: page.width - 40.0, bottom: page.height - 40.0 }
+    expect page.marks.filter(
+      mark => not (if is_numbering(mark) { paper } else { inside }).holds(mark.area)
+    ) == []
   }
 }
 

@@ -10,22 +10,33 @@ pub fn Area.center(self) -> Point {
   Point { x: (@left + @right) / 2.0, y: (@top + @bottom) / 2.0 }
 }
 
-pub table Kind | is_text: Bool {
-  title        | true
-  form         | true
-  gloss        | true
-  translation  | true
-  marker       | true
-  abbreviation | true
-  note         | true
-  cell         | false
-  bar          | false
-  rule         | false
-  disc         | false
-  trunk        | false
-  branch       | false
-  stub         | false
+// Areas that only touch don't overlap.
+pub fn Area.overlaps(self, other: Area) -> Bool {
+  @left < other.right and other.left < @right and @top < other.bottom and other.top < @bottom
 }
+
+pub fn Area.holds(self, inner: Area) -> Bool {
+  @left <= inner.left and inner.right <= @right and @top <= inner.top and inner.bottom <= @bottom
+}
+
+pub type Kind =
+  // texts
+  | title
+  | form
+  | gloss
+  | translation
+  | marker
+  | abbreviation
+  | note
+  // filled shapes
+  | cell
+  | bar
+  | rule
+  | disc
+  // paths
+  | trunk
+  | branch
+  | stub
 
 // One thing that's drawn.
 pub data Mark {
@@ -45,6 +56,9 @@ pub data Picture { width: F64, height: F64, marks: List<Mark> }
 
 pub fn Picture.only(self, kind: Kind) -> List<Mark> { @marks.filter(mark => mark.kind == kind) }
 pub fn Picture.texts(self, kind: Kind) -> List<Text> { @only(kind).map(mark => mark.text) }
+
+pub fn Picture.top(self) -> F64 { @marks.map(mark => mark.area.top).sorted_by(y => y)[0] }
+pub fn Picture.bottom(self) -> F64 { @marks.map(mark => mark.area.bottom).sorted_by(y => -y)[0] }
 
 pub fn Picture.rows(self) -> List<Picture> {
   var groups = Set<Int>()

@@ -23,7 +23,7 @@ pub fn any_sample(part_count: Count, word_count: Count) -> Sample {
       part_count,
       index => "{marks[index]}g{index}{"m".repeat(Sim.below(9))}",
     ),
-    words: List.filled_by(word_count, index => "w{index}{"m".repeat(5 + Sim.below(5))}"),
+    words: List.filled_by(word_count, index => "w{index}{"m".repeat(Sim.below(10))}"),
     links: List.filled_by(Sim.below(11), _ => (Sim.below(part_count), Sim.below(word_count))),
   }
 }
@@ -37,6 +37,36 @@ pub fn Sample.source(self) -> Text {
     links: {groups};
 
     """
+}
+
+// Returns up to `limit` words, some of which are wider than a narrow page.
+fn any_phrase(limit: Int) -> Text {
+  List
+    .filled_by(1 + Sim.below(limit), _ => sim.one_of(["a", "Ñan", "quickly", "W".repeat(20)]))
+    .join(" ")
+}
+
+// A lesson with a title and a key, each of which may need wrapping or squeezing.
+pub fn any_lesson(part_counts: [Count]) -> Text {
+  names: List<Text> = ["X", "ABL", "CISL", "LOC", "PL", "Q", "SS", "VERYLONGNAMEOFIT"]
+  var source = "abbreviation: X = {any_phrase(12)}\n"
+  if Sim.below(2) == 0 { source += "title: {any_phrase(8)}\n" }
+  for count in part_counts {
+    var sample = any_sample(count, 1 + Sim.below(12))
+    for index, edit gloss in sample.glosses {
+      if Sim.below(2) == 0 { gloss = "{gloss.cut('g').0}g{index}.{sim.one_of(names)}" }
+    }
+
+    source += sample.source()
+  }
+
+  source
+}
+
+// Returns a lesson's saved pages, or its one printed page.
+pub fn any_pages(part_counts: [Count]) -> List<Picture> {
+  height: Pixels? = if Sim.below(4) == 0 { none } else { 300 + Sim.below(900) }
+  pages_of(any_lesson(part_counts), Paper { width: 300 + Sim.below(900), height })
 }
 
 pub fn pages_of(source: Str, paper: Paper) -> List<Picture> {
