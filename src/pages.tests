@@ -122,24 +122,6 @@ test "a bundle that's partly cut has both a line and markers" {
   expect marked(page) == [["w", "-bbbbbbbbbbbb"]]
 }
 
-test "the key explains each abbreviation that's used, once and in order" {
-  source = """
-    abbreviation: NARR = narrative past
-    abbreviation: UNUSED = never seen
-    quechua: ka-sqa-ku-m-si
-    gloss: be-NARR-3PL-XYZ-PL
-    translation: they were
-    """
-  page = page_of(source, 794)
-  expect page.texts(:abbreviation) == ["3", "NARR", "PL", "XYZ"]
-  expect page.texts(:note)
-    == ["(1)", "Abbreviations", "third person", "narrative past", "plural", "(not defined)"]
-}
-
-test "a page with no abbreviations has no key" {
-  expect page_of("quechua: wasi\ngloss: house\ntranslation: home", 794).texts(:note) == ["(1)"]
-}
-
 // At the narrowest width, this takes a row for each of its parts.
 fn tall_sentence(glosses: [Str]) -> Text {
   forms = glosses.map(_ => "mmmmmmmm").join(" ")

@@ -1,0 +1,79 @@
+// These tests look at the keys of finished pages.
+import sim
+import ./pictures { Mark, Picture }
+import ./samples { page_of }
+
+test "the key explains each abbreviation that's used, once and in order" {
+  source = """
+    abbreviation: NARR = narrative past
+    abbreviation: UNUSED = never seen
+    quechua: ka-sqa-ku-m-si
+    gloss: be-NARR-3PL-XYZ-PL
+    translation: they were
+    """
+  page = page_of(source, 794)
+  expect page.texts(:abbreviation) == ["3", "NARR", "PL", "XYZ"]
+  expect page.texts(:note)
+    == ["(1)", "Abbreviations", "third person", "narrative past", "plural", "(not defined)"]
+}
+
+test "a page with no abbreviations has no key" {
+  expect page_of("quechua: wasi\ngloss: house\ntranslation: home", 794).texts(:note) == ["(1)"]
+}
+
+// A sentence that uses each of `names`.
+fn sentence_using(names: [Text]) -> Text {
+  "quechua: {"a ".repeat(names.size)}\ngloss: {names.join(" ")}\ntranslation: w\n"
+}
+
+// Reads the meaning that begins to the right of a name, and goes on down to the next name.
+fn meaning_beside(name: Mark, page: Picture) -> Text {
+  notes = page.only(:note).filter(note => note.start().y >= name.start().y)
+  beside =
+    notes.filter(note => note.start().y == name.start().y and note.area.left > name.area.right)
+  first = beside.min_by(note => note.area.left) else panic("{name.text} has no meaning beside it")
+  next = page.only(:abbreviation)
+    .filter(other => other.area.left == name.area.left and other.start().y > name.start().y)
+    .min_by(other => other.start().y)
+  notes
+    .filter(note => note.area.left == first.area.left)
+    .filter(note => note.start().y < (next?.start().y else page.height))
+    .sorted_by(note => note.start().y)
+    .map(note => note.text)
+    .join(" ")
+}
+
+type NameCount = Int where 1 <= it <= 14
+
+test "read down its columns, the key is alphabetical, and each name is beside its meaning" (
+  count: NameCount,
+) {
+  var entries = List<(Text, Text)>(), source = ""
+  for letter in "NBZAQEYCXDWFVG".char_list()[..count] {
+    name = "{letter}".repeat(1 + Sim.below(12))
+    meaning = List
+      .filled_by(
+        1 + Sim.below(9),
+        at => "{name.first_bytes(3)}{at}{sim.one_of(["", "ologically"])}",
+      )
+      .join(" ")
+    entries.push((name, meaning))
+    source += "abbreviation: {name} = {meaning}\n"
+  }
+
+  page = page_of(source + sentence_using(entries.map(entry => entry.0)), 300 + Sim.below(1200))
+  names = page.only(:abbreviation).sorted_by(name => (name.area.left, name.area.top))
+  expect names.map(name => (name.text, meaning_beside(name, page))) == entries.sorted()
+}
+
+test "a key has as many columns as the page has room for, and they begin level" {
+  (width, places) = each(
+    (511, [(72, 0), (72, 16), (72, 32), (72, 48), (72, 64)]),
+    (512, [(72, 0), (72, 16), (72, 32), (272, 0), (272, 16)]),
+    (794, [(72, 0), (72, 16), (299, 0), (299, 16), (526, 0)]),
+  )
+  names = page_of(sentence_using(["TOP", "SG", "PL", "NEG", "FUT"]), width).only(:abbreviation)
+  expect names.map(name => name.text) == ["FUT", "NEG", "PL", "SG", "TOP"]
+  expect names.map(name => (name.start().x, name.start().y - names[0].start().y))
+    == places.map(place => (F64(place.0), F64(place.1)))
+}
