@@ -1,28 +1,7 @@
 // These tests read a finished SVG back as a learner would, and compare that with what was entered.
 import sim
-import ./pictures { Area, Kind, Mark, Picture, Point }
+import ./pictures { Area, Kind, Mark, Picture }
 import ./samples { Count, any_pages, any_sample, page_of, pages_of }
-
-// Returns the part whose cell a path leads down from, or the word whose bar it leads up from.
-fn origin(path: Mark, row: Picture) -> Text {
-  Point { x, y } = path.start()
-  for index, cell in row.only(:cell) {
-    if cell.area.bottom == y and cell.area.left < x < cell.area.right {
-      return row.texts(:form)[index]
-    }
-  }
-
-  // The bars over one word are 2 pixels apart, and together they're centered on it.
-  bars = row.only(:bar).map(bar => bar.area).sorted_by(bar => bar.left)
-  var first = bars.find_where(bar => bar.top == y and bar.left < x < bar.right)
-    else panic("a path leads from nothing")
-  var last = first
-  while first > 0 and bars[first].left - bars[first - 1].right == 2.0 { first -= 1 }
-  while last + 1 < bars.size and bars[last + 1].left - bars[last].right == 2.0 { last += 1 }
-  center = ((bars[first].left + bars[last].right) / 2.0).floor()
-  word = row.only(:translation).first_where(label => label.start().x == center)
-  (word else panic("a bar is over no word")).text
-}
 
 // In a sample, only the words of the translation begin with a w.
 fn pair_up(names: [Text]) -> List<(Text, Text)> {
@@ -40,7 +19,7 @@ fn drawn_links(page: Picture) -> List<(Text, Text)> {
     expect branches.all(branch => trunks.count(trunk => meets(branch, trunk)) == 1)
     for trunk in trunks {
       joined = branches.filter(branch => meets(branch, trunk))
-      found += pair_up(joined.map(branch => origin(branch, row)))
+      found += pair_up(joined.map(branch => row.origin(branch)))
     }
   }
 
@@ -58,7 +37,7 @@ fn marked(page: Picture) -> List<List<Text>> {
       expect markers.count(
         other => other.start().y == at.y and (other.start().x - at.x).abs() < 16.0
       ) == 1
-      bearers.get_or_insert(markers[index].text, []).push(origin(stub, row))
+      bearers.get_or_insert(markers[index].text, []).push(row.origin(stub))
     }
   }
 

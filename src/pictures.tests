@@ -42,6 +42,7 @@ pub type Kind =
 pub data Mark {
   kind: Kind,
   color: Text,
+  opacity: F64 = 1.0,
   area: Area,
   points: List<Point>,  // A text's anchor on its baseline, or all the points that shape a path.
   text: Text,
@@ -67,6 +68,28 @@ pub fn Picture.rows(self) -> List<Picture> {
   }
 
   groups.keys().map(group => Picture { ..self, marks: @marks.filter(mark => mark.group == group) })
+}
+
+// In a row, finds the part whose cell a path leads down from, or the word whose bar it leads up
+// from.
+pub fn Picture.origin(self, path: Mark) -> Text {
+  Point { x, y } = path.start()
+  for index, cell in @only(:cell) {
+    if cell.area.bottom == y and cell.area.left < x < cell.area.right {
+      return @texts(:form)[index]
+    }
+  }
+
+  // The bars over one word are 2 pixels apart, and together they're centered on it.
+  bars = @only(:bar).map(bar => bar.area).sorted_by(bar => bar.left)
+  var first = bars.find_where(bar => bar.top == y and bar.left < x < bar.right)
+    else panic("a path leads from nothing")
+  var last = first
+  while first > 0 and bars[first].left - bars[first - 1].right == 2.0 { first -= 1 }
+  while last + 1 < bars.size and bars[last + 1].left - bars[last].right == 2.0 { last += 1 }
+  center = ((bars[first].left + bars[last].right) / 2.0).floor()
+  word = @only(:translation).first_where(label => label.start().x == center)
+  (word else panic("a bar is over no word")).text
 }
 
 fn find_attribute(tag: Str, name: Str) -> Str? {
@@ -134,7 +157,9 @@ fn Context.read_rectangle(self, tag: Str) -> Mark {
   y = number(find_attribute(tag, "y") else "0")
   height = measure(tag, "height")
   kind: Kind = if height == 1.0 { :rule } else if height == 2.0 { :bar } else { :cell }
-  @outline(kind, attribute(tag, "fill"), [@at(x, y), @at(x + measure(tag, "width"), y + height)])
+  corners = [@at(x, y), @at(x + measure(tag, "width"), y + height)]
+  opacity = number(find_attribute(tag, "fill-opacity") else "1")
+  Mark { ..@outline(kind, attribute(tag, "fill"), corners), opacity }
 }
 
 fn Context.read_circle(self, tag: Str) -> Mark {

@@ -39,6 +39,17 @@ pub fn Sample.source(self) -> Text {
     """
 }
 
+// At the narrowest width, each part and each word takes a line. There's a link for each part, from
+// the first part to the last word and so on, so every link is cut if the count is even.
+pub fn all_cut(count: Size) -> Text {
+  Sample {
+    forms: List.filled_by(count, index => "p{index}mmmmmmm"),
+    glosses: List.filled(count, "g"),
+    words: List.filled_by(count, index => "w{index}mmmmmmm"),
+    links: List.filled_by(count, index => (index, count - 1 - index)),
+  }.source()
+}
+
 // Returns up to `limit` words, some of which are wider than a narrow page.
 fn any_phrase(limit: Int) -> Text {
   List
