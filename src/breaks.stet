@@ -5,6 +5,10 @@ part proofs/breaks
 // Joins a word part to a word of the translation, each by its position in the sentence.
 pub data Link { part: Size, word: Size }
 
+pub spec fn are_within(links: [Link], part_count: Int, word_count: Int) -> Bool {
+  every link in links { link.part < part_count and link.word < word_count }
+}
+
 // The room that a part or a word would take if its whole tier were set on one endless line.
 pub data Span { left: Size, right: Size }
 

@@ -5,11 +5,20 @@ import ./breaks { Link }
 import ./links
 import ./parts { Part }
 
-pub data Sentence {
-  line_number: Int,
-  parts: List<Part>,
-  words: List<Text>,  // The translation.
-  links: List<Link>,  // No link is listed twice.
+pub type Sentence {
+  pub readonly line_number: Int,
+  pub readonly parts: List<Part>,
+  pub readonly words: List<Text>,  // The translation.
+  pub readonly links: List<Link>,
+}
+  claim breaks.are_within(@links, @parts.size, @words.size)
+  claim has_no_repeats(@links)
+
+// A link that was listed twice would count double when the breaks are chosen.
+spec fn has_no_repeats(listed: [Link]) -> Bool {
+  every later in 0..listed.size {
+    every earlier in 0..later { listed[earlier] != listed[later] }
+  }
 }
 
 pub data Lesson { title: Text?, glossary: Glossary, sentences: List<Sentence> }
@@ -86,6 +95,12 @@ fn Reader.add(edit self, line: Entry) {
 }
 
 fn read_links(entries: [Entry], glossed: [Part], words: [Text]) -> List<Link> {
+  claim if succeeds {
+    breaks.are_within(result, glossed.size, words.size) and has_no_repeats(result)
+  }
+
+  claim if fails problem { not problem.all.is_empty() }
+
   part_names = links.Names("part", glossed.map(each_part => each_part.form))
   word_names = links.Names("word", words)
   var found = Set<Link>(), mistakes = List<Mistake>()
@@ -107,6 +122,16 @@ fn Draft.lacks(self, label: Label) -> Mistakes {
 }
 
 fn Draft.finish(self) -> Sentence {
+  claim if succeeds {
+    @gloss is some(gloss) and result.parts == parts.read(@quechua.text, gloss.text)
+  }
+
+  claim if succeeds {
+    @translation is some(translation) and result.words == unicode.words(translation.text)
+  }
+
+  claim if fails problem { not problem.all.is_empty() }
+
   gloss = @gloss else fail @lacks(:gloss)
   translation = @translation else fail @lacks(:translation)
   glossed = parts.read(@quechua.text, gloss.text) catch e {
@@ -131,8 +156,15 @@ pub fn decode(file: [u8]) -> Str {
 }
 
 pub fn read(source: Str) -> Lesson {
+  // No line or sentence with a mistake is skipped, and no lesson is refused without a reason.
+  claim if succeeds { Reader.add never failed and Draft.finish never failed }
+  claim if fails problem { not problem.all.is_empty() }
+
   var reader = Reader {}, mistakes = List<Mistake>()
   for index, line in source.lines() {
+    // Every failure leaves a mistake in the list.
+    invariant if mistakes.is_empty() { Reader.add never failed }
+
     text = unicode.trim(line)
     if text.is_empty() or text.starts_with("#") { continue }
     reader.add(Entry { line_number: index + 1, text }) catch mistake { mistakes.push(mistake) }
@@ -140,6 +172,9 @@ pub fn read(source: Str) -> Lesson {
 
   var sentences = List<Sentence>()
   for draft in reader.drafts {
+    // The list of mistakes never becomes empty again.
+    invariant if mistakes.is_empty() { Reader.add never failed and Draft.finish never failed }
+
     sentences.push(draft.finish()) catch e { mistakes += e.all }
   }
 

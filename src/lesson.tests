@@ -47,6 +47,11 @@ test "the mistakes of all sentences are reported, in the order of their lines" {
   ]
 }
 
+test "a bad definition, or a second title, is reported on its line" {
+  expect complaints("title: A\nabbreviation: X = a\nabbreviation: X = b\n{house}title: B")
+    == ["3: X is already defined", "7: the title was already given on line 1"]
+}
+
 test "a file with no sentences is refused" {
   expect complaints(each("", "title: Soon\n")) == ["1: there are no sentences"]
 }

@@ -5,7 +5,7 @@ import ./breaks { Link }
 pub data BadLink { message: Text }
 
 // The parts or the words of one sentence, for looking up by name.
-pub type Names { noun: Text, keys: List<Text> }
+pub type Names { noun: Text, pub readonly keys: List<Text> }
 
 // A name needn't repeat the capitals, the punctuation around a word or the style of an apostrophe.
 fn key_of(spelling: Str) -> Text {
@@ -17,6 +17,8 @@ fn key_of(spelling: Str) -> Text {
 
 // `noun` is what messages call one of the items.
 pub fn Names.new(noun: Str, spellings: [Text]) -> Names {
+  claim result.keys.size == spellings.size
+
   Names { noun, keys: spellings.map(spelling => key_of(spelling)) }
 }
 
@@ -32,6 +34,8 @@ fn split_ordinal(name: Str) -> (Str, Int?) {
 
 // Finds the only "the" by "the", the second "the" by "the#2", and the second item of all by "#2".
 fn Names.find(self, name: Str) -> Size {
+  claim if succeeds { result < @keys.size }
+
   (spelling, ordinal) = split_ordinal(name)
   wanted = key_of(spelling)
   var matches = List<Size>()
@@ -49,6 +53,8 @@ fn Names.find(self, name: Str) -> Size {
 
 // Reads one group of links, which joins each part before its ">" to each word after it.
 pub fn read_group(group: Str, parts: Names, words: Names) -> List<Link> {
+  claim if succeeds { breaks.are_within(result, parts.keys.size, words.keys.size) }
+
   sides = group.split('>').map(side => unicode.words(side))
   if sides.size != 2 or sides.any(side => side.is_empty()) {
     fail BadLink { message: "expected PARTS > WORDS, but found \"{unicode.trim(group)}\"" }

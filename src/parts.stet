@@ -66,6 +66,7 @@ spec fn all_pieces(words: [Pieces]) -> [Text] { words.flat_map(word => word) }
 fn pair(words: [Pieces], glosses: [Pieces]) -> List<Part> {
   proved require are_divided(words), are_divided(glosses)
   claim succeeds == counts_match(words, glosses)
+  claim if fails problem { not problem.messages.is_empty() }
   claim if succeeds { result.map(it => it.form) == all_pieces(words) }
   claim if succeeds { result.map(it => it.gloss) == all_pieces(glosses) }
   claim if succeeds { rejoined(result, it => it.form) == joined(words) }
@@ -159,6 +160,7 @@ pub spec fn can_be_paired(words: [Str], glosses: [Str]) -> Bool {
 // Reads a line of Quechua, such as "wasi-pi", and its line of glosses, such as "house-LOC".
 pub fn read(quechua: Str, gloss: Str) -> List<Part> {
   claim succeeds == can_be_paired(unicode.words(quechua), unicode.words(gloss))
+  claim if fails problem { not problem.messages.is_empty() }
 
   // Joined again, the pieces are the words that the learner typed, and none could be divided
   // further.
