@@ -12,6 +12,15 @@ pub spec fn are_within(links: [Link], part_count: Int, word_count: Int) -> Bool 
 // The room that a part or a word would take if its whole tier were set on one endless line.
 pub data Span { left: Size, right: Size }
 
+pub spec fn width_of(span: Span) -> Int { span.right - span.left }
+
+// The spans run from left to right, with some room between each and the next.
+pub spec fn are_apart(spans: [Span]) -> Bool {
+  every span in spans { span.left <= span.right } and every later in 0..spans.size {
+    every earlier in 0..later { spans[earlier].right < spans[later].left }
+  }
+}
+
 // A sentence as the line breaker sees it.
 pub data Shape {
   parts: List<Span>,
@@ -48,6 +57,11 @@ pub spec fn leads(shape: Shape, lines: [Line], start: Break, end: Break) -> Bool
     and lines[lines.size - 1].end == end
     and every at in 1..lines.size { lines[at].start == lines[at - 1].end }
     and every line in lines { line_fits(shape, line.start, line.end) }
+}
+
+pub spec fn items_fit(shape: Shape) -> Bool {
+  every span in shape.parts { width_of(span) <= shape.line_width }
+    and every span in shape.words { width_of(span) <= shape.line_width }
 }
 
 pub fn Shape.finish(self) -> Break { Break { part: @parts.size, word: @words.size } }
@@ -190,6 +204,7 @@ fn all_plans(shape: Shape) -> List<List<Plan>> {
 pub fn choose_lines(shape: Shape) -> List<Line> {
   require shape.parts.all(span => span.right - span.left <= shape.line_width)
   require shape.words.all(span => span.right - span.left <= shape.line_width)
+  proved require items_fit(shape)
   claim is_layout(shape, result)
   claim every rival: List<Line> {
     if is_layout(shape, rival) {

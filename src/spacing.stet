@@ -1,5 +1,5 @@
 // Spaces the three tiers of a sentence, and sets them in rows. All sizes are in pixels.
-import ./breaks { Line, Shape, Span }
+import ./breaks { Line, Shape, Span, are_apart, width_of }
 import ./bundles { Bundle }
 import ./font { Style }
 import ./lesson { Mistake, Sentence }
@@ -28,10 +28,17 @@ pub data Spaced { rows: List<Row>, bundles: List<Bundle> }
 pub fn middle(span: Span) -> Size { (span.left + span.right) / 2 }
 
 fn part_spans(glossed: [Part]) -> List<Span> {
-  claim result.size == glossed.size
+  claim result.size == glossed.size and are_apart(result)
+  claim every at in 0..glossed.size {
+    width_of(result[at])
+      >= max(Style.form.width(glossed[at].form), Style.gloss.width(glossed[at].gloss))
+  }
 
   var spans = List<Span>(), right = 0
-  for piece in glossed {
+  for at, piece in glossed {
+    invariant spans.size == at and are_apart(spans)
+    invariant every span in spans { span.right <= right }
+
     left = right + if piece.is_suffix { gap_between_parts } else { gap_between_quechua_words }
     text_width = max(Style.form.width(piece.form), Style.gloss.width(piece.gloss))
     right = left + max(text_width + 2 * cell_padding, end_width)
@@ -42,10 +49,14 @@ fn part_spans(glossed: [Part]) -> List<Span> {
 }
 
 fn word_spans(words: [Text], bundled: [Bundle]) -> List<Span> {
-  claim result.size == words.size
+  claim result.size == words.size and are_apart(result)
+  claim every at in 0..words.size { width_of(result[at]) >= Style.translation.width(words[at]) }
 
   var spans = List<Span>(), right = 0
   for index, word in words {
+    invariant spans.size == index and are_apart(spans)
+    invariant every span in spans { span.right <= right }
+
     left = right + gap_between_words
     ends = bundled.count(bundle => bundle.words.has(index))
     right = left + max(Style.translation.width(word), ends * end_width)
@@ -74,6 +85,8 @@ fn shape_of(sentence: Sentence, bundled: [Bundle], line_width: Size) -> Shape {
 
 // Breaks fall only between items, so each has to fit on a line by itself.
 fn check_widths(sentence: Sentence, shape: Shape) {
+  claim succeeds == breaks.items_fit(shape)
+
   spans = shape.parts + shape.words
   widest = spans.find_max_by(span => span.right - span.left) else return
   excess = spans[widest].right - spans[widest].left - shape.line_width
@@ -90,6 +103,12 @@ fn moved(span: Span, by: Int) -> Span { Span { left: span.left + by, right: span
 // spare width makes its links steeper, and so easier to follow.
 fn spread(edit words: List<Word>, spare: Size) {
   claim words.map(word => word.text) == (old words).map(word => word.text)
+  claim every at in 0..words.size {
+    width_of(words[at].span) == width_of((old words)[at].span)
+      and words[at].span.right <= (old words)[at].span.right + spare
+  }
+
+  claim if are_apart((old words).map(word => word.span)) { are_apart(words.map(word => word.span)) }
 
   if words.is_empty() { return }
   gaps = words.size - 1
@@ -107,10 +126,35 @@ pub spec fn is_row_of(sentence: Sentence, row: Row) -> Bool {
     and row.words.map(word => word.text) == sentence.words[start.word..end.word]
 }
 
+// In each tier of the row, nothing overlaps or passes the margin.
+pub spec fn is_clear(row: Row, line_width: Int) -> Bool {
+  are_apart(row.cells.map(cell => cell.span))
+    and are_apart(row.words.map(word => word.span))
+    and every cell in row.cells { cell.span.right <= line_width }
+    and every word in row.words { word.span.right <= line_width }
+}
+
+// Each part and word of the row has the width that the breaks were chosen for.
+spec fn keeps_widths(shape: Shape, row: Row) -> Bool {
+  start = row.line.start
+  start.part + row.cells.size <= shape.parts.size
+    and start.word + row.words.size <= shape.words.size
+    and every at in 0..row.cells.size {
+      width_of(row.cells[at].span) == width_of(shape.parts[start.part + at])
+    }
+    and every at in 0..row.words.size {
+      width_of(row.words[at].span) == width_of(shape.words[start.word + at])
+    }
+}
+
 fn set_row(sentence: Sentence, shape: Shape, line: Line) -> Row {
   require line.start.part <= line.end.part <= sentence.parts.size
   require line.start.word <= line.end.word <= sentence.words.size
+  proved require are_apart(shape.parts),
+    are_apart(shape.words),
+    breaks.line_fits(shape, line.start, line.end)
   claim result.line == line and is_row_of(sentence, result)
+  claim is_clear(result, shape.line_width) and keeps_widths(shape, result)
 
   Line { start, end } = line
   var cells = List<Cell>(), words = List<Word>()
@@ -145,6 +189,30 @@ pub fn space(sentence: Sentence, line_width: Size) -> Spaced {
   }
 
   claim if succeeds {
+    every link: breaks.Link {
+      bundles.joins(result.bundles, link) == sentence.links.has(link)
+    }
+  }
+
+  claim if succeeds {
+    every row in result.rows { is_row_of(sentence, row) and is_clear(row, line_width) }
+  }
+
+  claim if succeeds {
+    every row in result.rows {
+      every cell in row.cells {
+        width_of(cell.span)
+          >= max(Style.form.width(cell.part.form), Style.gloss.width(cell.part.gloss))
+      } and every word in row.words { width_of(word.span) >= Style.translation.width(word.text) }
+    }
+  }
+
+  // A sentence is refused only if one of its parts or words is wider than a line.
+  claim succeeds == breaks.items_fit(
+    shape_of(sentence, bundles.gather(sentence.links, sentence.parts.size), line_width)
+  )
+
+  claim if succeeds {
     result.rows.map(row => row.line)
       == breaks.choose_lines(shape_of(sentence, result.bundles, line_width))
   }
@@ -157,6 +225,9 @@ pub fn space(sentence: Sentence, line_width: Size) -> Spaced {
   for at, line in lines {
     invariant all_parts(rows) == sentence.parts[..if at == 0 { 0 } else { lines[at - 1].end.part }]
     invariant all_words(rows) == sentence.words[..if at == 0 { 0 } else { lines[at - 1].end.word }]
+    invariant every row in rows {
+      is_row_of(sentence, row) and is_clear(row, line_width) and keeps_widths(shape, row)
+    }
 
     rows.push(set_row(sentence, shape, line))
   }

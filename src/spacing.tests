@@ -3,12 +3,12 @@ fn sentence_of(quechua: Str, gloss: Str, translation: Str, links: Str = ";") -> 
   lesson.read(source).sentences[0]
 }
 
-fn width_of(span: Span) -> Int { span.right - span.left }
+fn Span.width(self) -> Int { @right - @left }
 
 test "a cell is as wide as the wider of its part and its gloss" {
   cells = space(sentence_of("hamawt'a-y", "sage-1SG.POSS", "my teacher"), 500).rows[0].cells
-  expect width_of(cells[0].span) == Style.form.width("hamawt'a") + 12
-  expect width_of(cells[1].span) == Style.gloss.width("-1SG.POSS") + 12
+  expect cells[0].span.width() == Style.form.width("hamawt'a") + 12
+  expect cells[1].span.width() == Style.gloss.width("-1SG.POSS") + 12
 }
 
 test "the parts of a word sit closer together than words do" {
@@ -20,7 +20,7 @@ test "the parts of a word sit closer together than words do" {
 
 test "a word has room for each bundle that ends on it" {
   row = space(sentence_of("a-b", "a-b", "I go", "a > I; b > I go"), 500).rows[0]
-  expect width_of(row.words[0].span) == 36
+  expect row.words[0].span.width() == 36
 }
 
 test "a word that's wider than a line is broken between its parts" {
