@@ -56,6 +56,15 @@ fn summary(source: lesson.Lesson, sentences: [Spaced], page_count: Int) -> Text 
 }
 
 fn run(options: Options) {
+  // What's drawn is the lesson that was read, broken for the width that was asked for.
+  claim before pages.draw(source, sentences, paper) {
+    paper.width == options.width
+      and (any lesson.read(_) returned entered { identical(entered, source) })
+      and any pages.space_sentences(spaced_source, width) returned spaced {
+        identical(spaced_source, source) and width == paper.width and spaced == sentences
+      }
+  }
+
   input = io.reader_or_stdin(options.file?.path()).read_all()
   source = lesson.read(lesson.decode(input))
   sentences = pages.space_sentences(source, options.width)

@@ -1,5 +1,6 @@
 // These tests run the real main on a simulated machine.
 import server/scenarios { CommandResult, read_file, run_command, write_file }
+import ./pictures
 
 const house = "quechua: wasi-pi\ngloss: house-LOC\ntranslation: at home\nlinks: pi > at\n"
 
@@ -13,6 +14,22 @@ test "a lesson is drawn from a file or from standard input" with scenarios {
     expect result.exit_code == 0 and result.stdout.starts_with("<svg ")
     expect result.stdout.contains(">-pi</text>") and result.stdout.contains(">-LOC</text>")
     expect run_command("", input: house) == result
+  })
+}
+
+test "a line may fill the page up to its margin, and no further" with scenarios {
+  with_tool(() => {
+    // The first part takes 22 pixels and each suffix 30, which makes the 682 of an A4 line.
+    word = "a{"-a".repeat(22)}"
+    source = "quechua: {word}\ngloss: {word}\ntranslation: w"
+    expect run_command("-o pages", input: source).exit_code == 0
+    for svg in [run_command("", input: source).stdout, read_file("pages/page-001.svg") else ""] {
+      page = pictures.read(svg)
+      expect page.width == 794.0 and page.rows().size == 1
+      expect page.only(:cell).last()?.area.right == 754.0
+    }
+
+    expect pictures.read(run_command("--width 793", input: source).stdout).rows().size == 2
   })
 }
 

@@ -19,8 +19,20 @@ const gap_between_sentences = 40
 fn line_width(page_width: Pixels) -> Size { page_width - 2 * margin - gutter }
 
 pub fn space_sentences(source: Lesson, page_width: Pixels) -> List<Spaced> {
+  // A line has all of the page but two margins of 40 and a gutter of 32. These numbers are
+  // written out so that the claims don't follow a slip in `line_width`.
+  spec room = page_width - 112
+  claim succeeds == every sentence in source.sentences { spacing.space(sentence, room) succeeds }
+  claim if succeeds {
+    result.size == source.sentences.size
+      and every at in 0..result.size { result[at] == spacing.space(source.sentences[at], room) }
+  }
+
   var spaced = List<Spaced>(), mistakes = List<Mistake>()
-  for sentence in source.sentences {
+  for at, sentence in source.sentences {
+    // Until there's a mistake, each sentence so far has its place in the list.
+    invariant if mistakes.is_empty() { spaced.size == at }
+
     spaced.push(spacing.space(sentence, line_width(page_width))) catch mistake {
       mistakes.push(mistake)
     }

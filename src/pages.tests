@@ -1,7 +1,8 @@
 // These tests read a finished SVG back as a learner would, and compare that with what was entered.
 import sim
+import ./font { Style }
 import ./pictures { Area, Kind, Mark, Picture }
-import ./samples { Count, any_pages, any_sample, page_of, pages_of }
+import ./samples { Count, Sample, any_pages, any_sample, page_of, pages_of }
 
 // In a sample, only the words of the translation begin with a w.
 fn pair_up(names: [Text]) -> List<(Text, Text)> {
@@ -92,6 +93,47 @@ test "a link is a line if it's whole, and a pair of markers if it's cut" (
       name => pair_up(names).any(it => cut.has(it) and (it.0 == name or it.1 == name))
     )
   }
+}
+
+// Returns how many lines a tier needs if each is filled before the next is begun.
+fn lines_needed(widths: [F64], gaps: [F64], room: F64) -> Int {
+  var lines = 1, used = widths[0]
+  for index in 1..widths.size {
+    used += gaps[index] + widths[index]
+    if used > room {
+      lines += 1
+      used = widths[index]
+    }
+  }
+
+  lines
+}
+
+test "a sentence takes no more rows than the room between the margins calls for" (
+  part_count: Count,
+  word_count: Count,
+) {
+  // With no links, a word is just as wide as its text.
+  sample = Sample { ..any_sample(part_count, word_count), links: [] }
+  page = page_of(sample.source(), 300 + Sim.below(1500))
+  room = page.width - 112.0
+  cells = page.only(:cell).map(cell => cell.area.right - cell.area.left)
+  gaps = sample.forms.map(form => if form.starts_with("p") { 16.0 } else { 2.0 })
+  words = sample.words.map(word => F64(Style.translation.width(word)))
+  expect page.rows().size
+    == max(lines_needed(cells, gaps, room), lines_needed(words, words.map(_ => 6.0), room))
+}
+
+test "every sentence with an item that's too wide is reported, until the page is wide enough" {
+  wide = "quechua: a\ngloss: a\ntranslation: {"W".repeat(20)}\n"
+  entered = lesson.read(wide + tall_sentence(["a"]) + wide)
+  message = "\"{"W".repeat(20)}\" needs a page that's 115 pixels wider"
+  expect space_sentences(entered, 300) fails Mistakes {
+    all: [Mistake { line_number: 1, message }, Mistake { line_number: 7, message }],
+  }
+
+  expect space_sentences(entered, 414) fails Mistakes { .. }
+  expect space_sentences(entered, 415).size == 3
 }
 
 test "a bundle that's partly cut has both a line and markers" {
