@@ -2,7 +2,7 @@
 import sim
 import ./font { Style }
 import ./pictures { Area, Kind, Mark, Picture }
-import ./samples { Count, Sample, any_pages, any_sample, page_of, pages_of }
+import ./samples { Count, Sample, all_cut, any_pages, any_sample, page_of, pages_of }
 
 // In a sample, only the words of the translation begin with a w.
 fn pair_up(names: [Text]) -> List<(Text, Text)> {
@@ -134,6 +134,28 @@ test "every sentence with an item that's too wide is reported, until the page is
 
   expect space_sentences(entered, 414) fails Mistakes { .. }
   expect space_sentences(entered, 415).size == 3
+}
+
+test "markers go on past z and over pages, and start again in each sentence" {
+  var bearers = List<(Text, Text)>()
+  for page in pages_of(all_cut(28) + all_cut(2), Paper { width: 300, height: 600 }) {
+    for row in page.rows() {
+      letters = row.only(:marker).sorted_by(marker => marker.area.top)
+      for index, stub in row.only(:stub).sorted_by(stub => stub.area.top) {
+        bearers.push((letters[index].text, row.origin(stub).trim_suffix("mmmmmmm")))
+      }
+    }
+  }
+
+  names = "a b c d e f g h i j k l m n o p q r s t u v w x y z aa ab".words().map(name => copy name)
+  var expected = List<(Text, Text)>()
+  for count in [28, 2] {
+    for index in 0..count {
+      expected += [(names[index], "p{index}"), (names[count - 1 - index], "w{index}")]
+    }
+  }
+
+  expect bearers == expected
 }
 
 test "a bundle that's partly cut has both a line and markers" {
