@@ -49,21 +49,28 @@ pub data Paper { width: Pixels, height: Pixels? }
 data Strip {
   block: Block,
   sentence_number: Int,
-  begins_sentence: Bool,
+  row_index: Int,
   abbreviations: List<Text>,
   has_markers: Bool,
 }
 
+fn Strip.begins_sentence(self) -> Bool { @row_index == 0 }
+
 data Page { title: Block = Block { height: 0 }, strips: List<Strip> = [] }
 
 fn strips_of(sentence: Spaced, sentence_number: Int, glossary: Glossary) -> List<Strip> {
+  claim result.size == sentence.rows.size
+  claim every at in 0..result.size {
+    result[at].sentence_number == sentence_number and result[at].row_index == at
+  }
+
   var strips = List<Strip>()
   for index, row_ties in ties.by_row(sentence) {
     row = sentence.rows[index]
     strips.push(Strip {
       block: drawing.draw_row(row, row_ties),
       sentence_number,
-      begins_sentence: index == 0,
+      row_index: index,
       abbreviations: row.cells.flat_map(cell => glossary.used_in(cell.part.gloss)),
       has_markers: row_ties.any(tie => not tie.marker.is_empty()),
     })
@@ -80,16 +87,16 @@ fn Page.body(self, width: Pixels) -> Block {
   var body = Block { height: margin }
   body.append(@title)
   for index, strip in @strips {
-    if index > 0 and strip.begins_sentence {
+    if index > 0 and strip.begins_sentence() {
       body.shapes.push(svg.rule(body.height + gap_between_sentences / 2, line_width(width)))
       body.height += gap_between_sentences
     } else if index > 0 {
       body.height += gap_between_rows
     }
 
-    if index == 0 or strip.begins_sentence {
+    if index == 0 or strip.begins_sentence() {
       body.shapes.push(gutter_note("({strip.sentence_number})", body.height + 19))
-      if not strip.begins_sentence { body.shapes.push(gutter_note("cont.", body.height + 36)) }
+      if not strip.begins_sentence() { body.shapes.push(gutter_note("cont.", body.height + 36)) }
     }
 
     body.append(strip.block)
@@ -125,14 +132,38 @@ fn title_block(title: Text?, width: Pixels) -> Block {
   block
 }
 
+// Lists each sentence's number with each of its rows' indexes.
+spec fn places(sentences: [Spaced]) -> [(Int, Int)] {
+  last = sentences.last() else return []
+  places(sentences[..sentences.size - 1])
+    + range_list(0, last.rows.size).map(index => (sentences.size, index))
+}
+
+spec fn all_strips(pages: [Page]) -> [Strip] { pages.flat_map(page => page.strips) }
+
 // A sentence begins a new page if that keeps it whole. Every page gets at least one row.
 fn fill_pages(source: Lesson, sentences: [Spaced], paper: Paper) -> List<Page> {
+  // Every row is on one page, in order.
+  claim all_strips(result).map(strip => (strip.sentence_number, strip.row_index))
+    == places(sentences)
+  claim result.size >= 1
+  claim if paper.height is none { result.size == 1 }
+
   var pages = List<Page>(), page = Page { title: title_block(source.title, paper.width) }
   for index, sentence in sentences {
+    invariant (all_strips(pages) + page.strips).map(
+      strip => (strip.sentence_number, strip.row_index)
+    ) == places(sentences[..index])
+    invariant if paper.height is none { pages.size == 0 }
+
     strips = strips_of(sentence, index + 1, source.glossary)
     fits_one_page = Page {}.has_room(strips, paper, source.glossary)
-    for strip in strips {
-      needed = if strip.begins_sentence and fits_one_page { copy strips } else { [strip] }
+    spec before = all_strips(pages) + page.strips
+    for at, strip in strips {
+      invariant identical(all_strips(pages) + page.strips, before + strips[..at])
+      invariant if paper.height is none { pages.size == 0 }
+
+      needed = if strip.begins_sentence() and fits_one_page { copy strips } else { [strip] }
       if not page.strips.is_empty() and not page.has_room(needed, paper, source.glossary) {
         pages.push(replace(edit page, Page {}))
       }
@@ -146,6 +177,9 @@ fn fill_pages(source: Lesson, sentences: [Spaced], paper: Paper) -> List<Page> {
 
 // Returns the SVG of each page. A page that's too short for one row and its key is made taller.
 pub fn draw(source: Lesson, sentences: [Spaced], paper: Paper) -> List<Text> {
+  // The command prints only the first page, so there mustn't be another.
+  claim if paper.height is none { result.size == 1 }
+
   pages = fill_pages(source, sentences, paper)
   var files = List<Text>()
   for index, page in pages {
