@@ -157,14 +157,24 @@ fn fill_pages(source: Lesson, sentences: [Spaced], paper: Paper) -> List<Page> {
     invariant if paper.height is none { pages.size == 0 }
 
     strips = strips_of(sentence, index + 1, source.glossary)
-    fits_one_page = Page {}.has_room(strips, paper, source.glossary)
+    var stays_whole = page.has_room(strips, paper, source.glossary)
+    if not stays_whole
+        and not page.strips.is_empty()
+        and Page {}.has_room(strips, paper, source.glossary) {
+      pages.push(replace(edit page, Page {}))
+      stays_whole = true
+    }
+
     spec before = all_strips(pages) + page.strips
     for at, strip in strips {
       invariant identical(all_strips(pages) + page.strips, before + strips[..at])
       invariant if paper.height is none { pages.size == 0 }
 
-      needed = if strip.begins_sentence() and fits_one_page { copy strips } else { [strip] }
-      if not page.strips.is_empty() and not page.has_room(needed, paper, source.glossary) {
+      // A whole sentence isn't measured again row by row, since its key may be taller with only
+      // some of its names: they fall into other columns.
+      if not stays_whole
+          and not page.strips.is_empty()
+          and not page.has_room([strip], paper, source.glossary) {
         pages.push(replace(edit page, Page {}))
       }
 

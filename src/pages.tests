@@ -185,6 +185,20 @@ test "a sentence that's taller than a page starts where it is, and is continued"
   expect sheets[1].texts(:note) == ["(2)", "cont.", "Page 2 of 2"]
 }
 
+// B and C have long meanings. They share a column until the last row adds A to the key.
+test "a sentence that fits on a page stays whole, even if its first rows alone would need a taller key" {
+  meaning = "long ".repeat(60)
+  source = """
+    abbreviation: B = {meaning}
+    abbreviation: C = {meaning}
+    quechua: {"{"m".repeat(20)} ".repeat(3)}
+    gloss: B C.D A
+    translation: w
+    """
+  height = page_of(source, 512).height.to_int_clamped(300, 10_000)
+  expect pages_of(source, Paper { width: 512, height }).map(page => page.rows().size) == [3]
+}
+
 test "a page grows if one row and its key don't fit" {
   source = "abbreviation: X = {"long ".repeat(90)}\n{tall_sentence(["X"])}"
   sheets = pages_of(source, Paper { width: 300, height: 300 })
