@@ -84,6 +84,15 @@ test "pages are saved in a new folder, and summed up" with scenarios {
   })
 }
 
+test "saved pages are A4, and a printed page holds the whole lesson" with scenarios {
+  with_tool(() => {
+    expect run_command("in -o pages").exit_code == 0
+    saved = pictures.read(read_file("pages/page-001.svg") else "")
+    expect (saved.width, saved.height) == (794.0, 1123.0)
+    expect pictures.read(run_command("", input: house.repeat(100)).stdout).rows().size == 100
+  })
+}
+
 test "a lesson with a mistake leaves the earlier pages as they were" with scenarios {
   with_tool(() => {
     expect run_command("in -o pages").exit_code == 0
@@ -108,5 +117,13 @@ test "the lesson is never overwritten" with scenarios {
     expect run_command("page-001.svg -o .")
       == CommandResult { exit_code: 2, stderr: "wordparts: a page would overwrite the lesson\n" }
     expect read_file("page-001.svg") == house
+  })
+}
+
+test "no page is saved if a later one would overwrite the lesson" with scenarios {
+  with_tool(() => {
+    write_file("page-002.svg", house.repeat(9))
+    expect run_command("page-002.svg -o .").exit_code == 2
+    expect read_file("page-002.svg") == house.repeat(9) and read_file("page-001.svg") is none
   })
 }

@@ -2,7 +2,7 @@
 import sim
 import ./font { Style }
 import ./pictures { Area, Kind, Mark, Picture }
-import ./samples { Count, Sample, all_cut, any_pages, any_sample, page_of, pages_of }
+import ./samples { Count, Sample, all_cut, any_lesson, any_pages, any_sample, page_of, pages_of }
 
 // In a sample, only the words of the translation begin with a w.
 fn pair_up(names: [Text]) -> List<(Text, Text)> {
@@ -183,6 +183,89 @@ test "a sentence that's taller than a page starts where it is, and is continued"
   sheets = pages_of(source, Paper { width: 300, height: 360 })
   expect sheets.map(page => page.texts(:gloss).join(" ")) == ["a b c", "d e f"]
   expect sheets[1].texts(:note) == ["(2)", "cont.", "Page 2 of 2"]
+}
+
+// At the narrowest width, this takes `rows` rows, each of them 74 pixels tall. Its glosses are all
+// the same, to tell it from other sentences.
+fn even_sentence(number: Int, rows: Int) -> Text {
+  items = "mmmmmmmm ".repeat(rows)
+  "quechua: {items}\ngloss: {"s{number} ".repeat(rows)}\ntranslation: {items}\n"
+}
+
+// Returns the height of a page, given the number of the sentence that each of its rows is from.
+fn plain_height(rows: [Int]) -> Int {
+  var height = 80 + 74 * rows.size
+  for index in 1..rows.size {
+    height += if rows[index] == rows[index - 1] { 26 } else { 40 }
+  }
+
+  height
+}
+
+// Deals out sentences with the given numbers of rows. A title takes `title_height` of the first
+// page.
+fn plain_pages(row_counts: [Int], title_height: Int, height: Int) -> List<List<Int>> {
+  var done = List<List<Int>>(), page = List<Int>()
+  for index, count in row_counts {
+    whole = List.filled(count, index + 1)
+    for row in 0..count {
+      wanted: List<Int> = if row == 0 and plain_height(whole) <= height {
+        whole
+      } else {
+        [index + 1]
+      }
+
+      room = if done.is_empty() { height - title_height } else { height }
+      if not page.is_empty() and plain_height(page + wanted) > room {
+        done.push(replace(edit page, []))
+      }
+
+      page.push(index + 1)
+    }
+  }
+
+  done + [page]
+}
+
+test "pages are filled and numbered as a plain model says" (has_title: Bool, count: Count) {
+  row_counts = List.filled_by(count, _ => 1 + Sim.below(5))
+  var source = if has_title { "title: Wasi\n" } else { "" }
+  for index, rows in row_counts { source += even_sentence(index + 1, rows) }
+
+  // Some of these heights are filled exactly, and others are one pixel short.
+  height = sim.one_of([353, 354, 368, 411, 412, 453, 454, 300 + Sim.below(600)])
+  sheets = pages_of(source, Paper { width: 300, height })
+  expected = plain_pages(row_counts, if has_title { 58 } else { 0 }, height)
+  expect sheets.map(page => page.texts(:gloss))
+    == expected.map(rows => rows.map(number => "s{number}"))
+  for index, page in sheets {
+    rows = expected[index]
+    var notes = List<Text>()
+    for at, number in rows {
+      if at > 0 and rows[at - 1] == number { continue }
+      notes.push("({number})")
+      if at == 0 and index > 0 and expected[index - 1].last() == number { notes.push("cont.") }
+    }
+
+    if sheets.size > 1 { notes.push("Page {index + 1} of {sheets.size}") }
+    expect page.texts(:note) == notes
+    expect page.only(:rule).size == Set.of(rows).size - 1
+    expect page.texts(:title).size == Int(has_title and index == 0)
+    expect page.height == F64(height)
+  }
+}
+
+test "only a page with a single row is ever made taller" (counts: [Count; 3]) {
+  height = 300 + Sim.below(400)
+  for page in pages_of(any_lesson(counts), Paper { width: 300 + Sim.below(500), height }) {
+    expect page.height == F64(height) or (page.height > F64(height) and page.rows().size == 1)
+  }
+}
+
+test "a long title is wrapped, and none of it is lost" {
+  title = "Southern Quechua: at home, on the road and at the market"
+  lines = page_of("title: {title}\n{tall_sentence(["a"])}", 300).texts(:title)
+  expect lines.size > 1 and lines.join(" ") == title
 }
 
 // B and C have long meanings. They share a column until the last row adds A to the key.
