@@ -162,8 +162,9 @@ test "every text can be read against what's behind it" (part_count: Count) {
   }
 }
 
-test "a marker's letter can be read on every color" {
-  page = page_of(all_cut(10), 300)
+test "a marker can be read on every color, even if it's as wide as bm" {
+  page = page_of(all_cut(66), 300)
+  expect page.texts(:marker).has("bm")
   expect Set.of(page.only(:disc).map(disc => disc.color)).size == 10
   expect page.only(:marker).all(marker => is_legible(marker, page))
 }

@@ -1,5 +1,5 @@
 // Reads a finished SVG back as a viewer would, so that tests can look at what a learner would see.
-// It shares no code or constant with the program.
+// It shares no code or constant with the program, and refuses a line or a text too small to see.
 
 // Every position is in pixels from the top left corner of the page.
 pub data Point { x: F64, y: F64 }
@@ -115,6 +115,7 @@ fn Context.enter(self, tag: Str, group: Int) -> Context {
     return Context { ..self, origin: @at(offset[0], offset[1]), group }
   }
 
+  expect attribute(tag, "fill") == "none" and measure(tag, "stroke-width") >= 1.0
   Context { ..self, stroke: attribute(tag, "stroke") }
 }
 
@@ -125,6 +126,9 @@ fn class_of(tag: Str) -> Kind {
 fn Context.read_text(self, tag: Str, text: Str) -> Mark {
   anchor = @at(measure(tag, "x"), measure(tag, "y"))
   width = measure(tag, "textLength")
+
+  // Or a squeezed text's letters overlap.
+  expect attribute(tag, "lengthAdjust") == "spacingAndGlyphs"
   left = anchor.x - match attribute(tag, "text-anchor") {
     "start" => 0.0
     "middle" => width / 2.0
@@ -134,6 +138,7 @@ fn Context.read_text(self, tag: Str, text: Str) -> Mark {
 
   // This is the height of Helvetica, from the top of an Ñ to the bottom of a q.
   size = measure(tag, "font-size")
+  expect size >= 11.0
   area = Area {
     left,
     top: anchor.y - 0.92 * size,
@@ -170,6 +175,7 @@ fn Context.read_circle(self, tag: Str) -> Mark {
 
 // A curve never leaves the area of the points that shape it.
 fn Context.read_path(self, tag: Str) -> Mark {
+  expect find_attribute(tag, "stroke-width") is none or measure(tag, "stroke-width") >= 1.0
   var points = List<Point>(), x = 0.0, is_y = false
   for word in attribute(tag, "d").words() {
     value = number(word.trim_prefix("M").trim_prefix("C").trim_prefix("V"))
