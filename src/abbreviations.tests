@@ -2,6 +2,11 @@ test "abbreviations are found between any punctuation, and after a person" {
   expect Glossary {}.used_in("-1PL.INCL>3:go_(XYZ)") == ["1", "PL", "INCL", "3", "XYZ"]
 }
 
+test "only 1, 2 and 3 are persons" {
+  expect Glossary {}.used_in("0SG.1SG.2SG.3SG.4SG")
+    == ["0SG", "1", "SG", "2", "SG", "3", "SG", "4SG"]
+}
+
 test "ordinary words and numbers aren't abbreviations" {
   expect Glossary {}.used_in(each("I", "Cusco", "go.out", "3rd", "12", "1ñ", "家", "?")).is_empty()
 }

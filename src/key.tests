@@ -21,6 +21,11 @@ test "a page with no abbreviations has no key" {
   expect page_of("quechua: wasi\ngloss: house\ntranslation: home", 794).texts(:note) == ["(1)"]
 }
 
+test "capitals outside the glosses aren't abbreviations" {
+  source = "title: TOP\nquechua: Q-PL\ngloss: house-LOC\ntranslation: ALL"
+  expect page_of(source, 794).texts(:abbreviation) == ["LOC"]
+}
+
 // A sentence that uses each of `names`.
 fn sentence_using(names: [Text]) -> Text {
   "quechua: {"a ".repeat(names.size)}\ngloss: {names.join(" ")}\ntranslation: w\n"

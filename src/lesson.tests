@@ -1,3 +1,5 @@
+import sim
+
 const house = "quechua: wasi-pi\ngloss: house-LOC\ntranslation: at home\n"
 
 fn complaints(source: Str) -> List<Text> {
@@ -17,6 +19,44 @@ test "a lesson has a title and sentences, among comments and blank lines" {
 test "links add up over groups and lines, and a repeated one counts once" {
   lesson = read("{house}links: pi > at; wasi > home;\nlinks: pi > at home")
   expect lesson.sentences[0].links.map(link => (link.part, link.word)) == [(1, 0), (0, 1), (1, 1)]
+}
+
+// Names an item in any way that the README allows.
+fn any_name(items: [Text], index: Int) -> Text {
+  spelling = items[index]
+  ordinal = items[..index + 1].count(item => item == spelling)
+  var names: List<Text> = [
+    "#{index + 1}",
+    "{spelling}#{ordinal}",
+    "{spelling.upper_ascii()},#{ordinal}",
+  ]
+  if items.count(item => item == spelling) == 1 { names.push(spelling) }
+  sim.one_of(names)
+}
+
+type Count = Int where 1 <= it <= 8
+
+test "a sentence has just the links that its groups name" (
+  part_count: Count,
+  word_count: Count,
+  group_count: Count,
+) {
+  spellings: List<Text> = ["a", "ta", "tan", "t'a", "2"]
+  forms = List.filled_by(part_count, _ => sim.one_of(spellings))
+  words = List.filled_by(word_count, _ => sim.one_of(spellings))
+  var source =
+    "quechua: {forms.join("-")}\ngloss: {forms.join("-")}\ntranslation: {words.join(" ")}\nlinks: ;"
+  var expected = Set<(Int, Int)>()
+  for _ in 0..group_count {
+    from = List.filled_by(1 + Sim.below(6), _ => Sim.below(part_count))
+    to = List.filled_by(1 + Sim.below(6), _ => Sim.below(word_count))
+    source += sim.one_of([";", " ; ", "\nlinks: "])
+    source += "{from.map(index => any_name(forms, index)).join(" ")} > {to.map(index => any_name(words, index)).join(" ")}"
+    expected.extend(from.flat_map(index => to.map(word => (index, word))))
+  }
+
+  found = read(source).sentences[0].links
+  expect found.map(link => (Int(link.part), Int(link.word))).sorted() == expected.keys().sorted()
 }
 
 test "the mistakes of all sentences are reported, in the order of their lines" {

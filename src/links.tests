@@ -15,6 +15,7 @@ test "a group joins each of its parts to each of its words" {
 
 test "a name ignores case, outer punctuation, and how accents and apostrophes were typed" {
   expect linked("n\u{303}uqa, =m, t'anta>BREAD") == [(0, 3), (1, 3), (2, 3)]
+  expect linked("tʼanta > I") == [(2, 0)]
   expect linked("m > — C#") == [(1, 1), (1, 5)]
 }
 

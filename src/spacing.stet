@@ -68,6 +68,9 @@ fn word_spans(words: [Text], bundled: [Bundle]) -> List<Span> {
 
 fn shape_of(sentence: Sentence, bundled: [Bundle], line_width: Size) -> Shape {
   claim result.links == sentence.links and result.line_width == line_width
+  claim every at in 0..sentence.parts.size {
+    result.suffixes.has(at) == sentence.parts[at].is_suffix
+  }
 
   var suffixes = Set<Size>()
   for index, piece in sentence.parts {

@@ -42,6 +42,17 @@ test "an item that's wider than a line is reported, with the width that it needs
   }
 }
 
+test "the widest item is the one that's named, and a wide gloss is named by its part" {
+  wide = "m".repeat(30)
+  (sentence, name) = each(
+    (sentence_of("a {wide} b", "a a a", "{"m".repeat(20)} c"), wide),
+    (sentence_of("a-b c", "a-{wide} c", "d e"), "-b"),
+    (sentence_of("a b", "a b", "c {wide} d"), wide),
+  )
+  expect space(sentence, 200) fails Mistake { message, .. }
+    and message.starts_with("\"{name}\" needs")
+}
+
 test "a narrow translation is spread a little, and centered under its parts" {
   row = space(sentence_of("wasi-yki-kuna-pi", "house-2-PL-LOC", "at home"), 500).rows[0]
   expect row.words[1].span.left - row.words[0].span.right == 24
