@@ -224,6 +224,7 @@ pub fn choose_lines(shape: Shape) -> List<Line> {
     invariant whole.lines == lines.size + score_at(plans, start).lines
     invariant whole.kept_links == links_kept(shape.links, lines) + score_at(plans, start).kept_links
 
+    // The plan here is the best one, so its first line fits and leads on.
     prove is_settled(shape, plans, start)
     end = plans[start.part][start.word].next
     lines.push(Line { start, end })

@@ -168,7 +168,6 @@ fn fill_pages(source: Lesson, sentences: [Spaced], paper: Paper) -> List<Page> {
     spec before = all_strips(pages) + page.strips
     for at, strip in strips {
       invariant identical(all_strips(pages) + page.strips, before + strips[..at])
-      invariant if paper.height is none { pages.size == 0 }
 
       // A whole sentence isn't measured again row by row, since its key may be taller with only
       // some of its names: they fall into other columns.

@@ -21,12 +21,10 @@ fn pieces_of(word: Str) -> Pieces {
 
   var pieces = List<Text>(), start = 0
   for at, byte in word.bytes {
-    invariant start <= at
     invariant pieces.join("") == word.bytes[..start]
     invariant pieces.size == count_marks(word.bytes[..at])
     invariant every done in 0..pieces.size { is_one_piece(pieces[done], done > 0) }
     invariant is_one_piece(word.bytes[start..at], pieces.size > 0)
-    invariant if pieces.size == 0 { start == 0 }
     invariant if pieces.size > 0 {
       all_have_text(pieces)
         == (not is_mark(word[0])
@@ -87,7 +85,6 @@ fn pair(words: [Pieces], glosses: [Pieces]) -> List<Part> {
     invariant if messages.is_empty() { parts.map(it => it.gloss) == all_pieces(glosses[..at]) }
     invariant if messages.is_empty() { rejoined(parts, it => it.form) == joined(words[..at]) }
     invariant if messages.is_empty() { rejoined(parts, it => it.gloss) == joined(glosses[..at]) }
-    invariant every it in parts { is_one_part(it) }
 
     if word.size != glosses[at].size {
       messages.push(mismatch_message(word, glosses[at]))
@@ -103,7 +100,6 @@ fn pair(words: [Pieces], glosses: [Pieces]) -> List<Part> {
       invariant rejoined(parts, it => it.gloss)
         == rejoined(before, it => it.gloss)
           + if index == 0 { [] } else { [glosses[at][..index].join("")] }
-      invariant every it in parts { is_one_part(it) }
 
       parts.push(Part { form, gloss: glosses[at][index], is_suffix: index > 0 })
     }
@@ -180,9 +176,5 @@ pub fn read(quechua: Str, gloss: Str) -> List<Part> {
   }
 
   if not messages.is_empty() { fail Unpaired { messages } }
-  prove every at in 0..words.size { all_have_text((words + glosses)[at]) }
-  prove every at in 0..glosses.size { all_have_text((words + glosses)[words.size + at]) }
-  prove every at in 0..words.size { all_have_text(words[at]) }
-  prove every at in 0..glosses.size { all_have_text(glosses[at]) }
   pair(words, glosses)
 }

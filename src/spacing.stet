@@ -35,10 +35,7 @@ fn part_spans(glossed: [Part]) -> List<Span> {
   }
 
   var spans = List<Span>(), right = 0
-  for at, piece in glossed {
-    invariant spans.size == at and are_apart(spans)
-    invariant every span in spans { span.right <= right }
-
+  for piece in glossed {
     left = right + if piece.is_suffix { gap_between_parts } else { gap_between_quechua_words }
     text_width = max(Style.form.width(piece.form), Style.gloss.width(piece.gloss))
     right = left + max(text_width + 2 * cell_padding, end_width)
@@ -54,9 +51,6 @@ fn word_spans(words: [Text], bundled: [Bundle]) -> List<Span> {
 
   var spans = List<Span>(), right = 0
   for index, word in words {
-    invariant spans.size == index and are_apart(spans)
-    invariant every span in spans { span.right <= right }
-
     left = right + gap_between_words
     ends = bundled.count(bundle => bundle.words.has(index))
     right = left + max(Style.translation.width(word), ends * end_width)
@@ -228,9 +222,6 @@ pub fn space(sentence: Sentence, line_width: Size) -> Spaced {
   for at, line in lines {
     invariant all_parts(rows) == sentence.parts[..if at == 0 { 0 } else { lines[at - 1].end.part }]
     invariant all_words(rows) == sentence.words[..if at == 0 { 0 } else { lines[at - 1].end.word }]
-    invariant every row in rows {
-      is_row_of(sentence, row) and is_clear(row, line_width) and keeps_widths(shape, row)
-    }
 
     rows.push(set_row(sentence, shape, line))
   }

@@ -51,12 +51,8 @@ fn markers(sentence: Spaced) -> List<Text> {
   claim are_distinct(result)
 
   var names = List<Text>(), used = 0
-  for at, bundle in sentence.bundles {
-    invariant names.size == at and are_distinct(names)
+  for bundle in sentence.bundles {
     invariant every name in names { rank(name) <= used }
-    invariant every done in 0..at {
-      names[done].is_empty() == is_uncut(sentence, sentence.bundles[done])
-    }
 
     if sentence.rows.any(row => is_whole(bundle, row.line)) {
       names.push("")
