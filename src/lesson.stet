@@ -83,6 +83,10 @@ fn Reader.current(self, entry: Entry) -> Size {
 }
 
 fn Reader.add(edit self, line: Entry) {
+  claim if succeeds {
+    split_label never failed and set_once never failed and Glossary.define never failed
+  }
+
   (label, entry) = split_label(line)
   match label {
     :title => set_once(edit @title, label, entry)
@@ -99,13 +103,21 @@ fn read_links(entries: [Entry], glossed: [Part], words: [Text]) -> List<Link> {
     breaks.are_within(result, glossed.size, words.size) and has_no_repeats(result)
   }
 
+  claim if succeeds { links.read_group never failed }
+
   claim if fails problem { not problem.all.is_empty() }
 
   part_names = links.Names("part", glossed.map(each_part => each_part.form))
   word_names = links.Names("word", words)
   var found = Set<Link>(), mistakes = List<Mistake>()
   for entry in entries {
+    // Every failure leaves a mistake in the list.
+    invariant if mistakes.is_empty() { links.read_group never failed }
+
     for group in entry.text.split(';') {
+      // The same holds within a line.
+      invariant if mistakes.is_empty() { links.read_group never failed }
+
       if unicode.trim(group).is_empty() { continue }
       found.extend(links.read_group(group, part_names, word_names)) catch e {
         mistakes.push(entry.mistake(e.message))
@@ -129,6 +141,8 @@ fn Draft.finish(self) -> Sentence {
   claim if succeeds {
     @translation is some(translation) and result.words == unicode.words(translation.text)
   }
+
+  claim if succeeds { read_links never failed }
 
   claim if fails problem { not problem.all.is_empty() }
 
