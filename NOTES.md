@@ -8,6 +8,8 @@
   other choice, and elsewhere it can save a link.
 - **What counts as one link?** One word part joined to one word of the translation. Two parts that
   are both joined to three words make six links, though they're drawn as one bundle.
+- **May a title have a page to itself?** It may not, so the first sentence always begins under the
+  title, even where it's then split and a page of its own would have kept it whole.
 
 ## Rules that must always hold
 1. Every word part stands directly above its own gloss.
@@ -23,6 +25,8 @@
 ## Other rules that a user would notice
 - Among breaks that tie on lines and cut links, the fewest split Quechua words win, then the most
   evenly filled lines, and then the fuller earlier line.
+- A page has margins of 40 pixels, and sentence numbers hang in a gutter of 32, so a line is 112
+  pixels narrower than the page. Only sentence and page numbering goes into the margins.
 - A part or a word that's wider than a line is a mistake, which says how much wider the page has to
   be. A word is at least 18 pixels wide for each bundle that ends on it, to leave room for markers.
 - A link's name that matches several parts or words is a mistake, and a repeated link counts once.
@@ -33,7 +37,9 @@
 - An abbreviation is a piece of a gloss that's defined or all in capitals, apart from "I". A leading
   1, 2 or 3 is a person, so 1SG lists both 1 and SG. One that isn't defined gets a warning, and is
   listed as "(not defined)".
-- A sentence starts a new page if that keeps it whole. A page that's too short for one line and its
-  key is made taller.
+- A key is alphabetical down each column in turn, with at most one column for each 200 pixels of a
+  line, or just one if a line is shorter.
+- A sentence after the first starts a new page if that keeps it whole. A page that's too short for
+  one line and its key, with any title, is made taller.
 - Saving replaces pages of the same name, one at a time. Higher-numbered pages from an earlier run
   are left alone, with a warning.

@@ -44,20 +44,40 @@ about 8 seconds, and one sentence of 1,000 parts and 1,000 words about 3.
 
 ## What's proved, and what's tested
 
-Proved, for every sentence that the program gets through:
-- Given the widths of the parts and words, the chosen lines all fit. No breaks that keep both
-  languages in order take fewer lines, and none with as many lines cut fewer links.
-- Those lines hold every part, with its gloss, and every word, once each and in order.
-- Once the Quechua and the gloss are divided into pieces, they're paired exactly when their counts
-  match in every word, and then each part gets the gloss in its own position.
-- The bundles stand for exactly the sentence's links.
+The proofs cover every run that finishes. They begin at a sentence's lines of text, and end where
+its rows and markers are handed over to be drawn.
+
+Proved:
+- **Pairing.** A Quechua line and its gloss are accepted exactly when they have as many words, each
+  word has as many parts as its gloss, and no part is empty. Words are divided at every `-` and `=`
+  and nowhere else, each part gets the gloss in its own position, and joined again the pieces are
+  the words that were typed. Splitting a line at its spaces is left to Stet's library.
+- **Mistakes.** A lesson in which a mistake was found is never drawn, and the reader never refuses
+  one without listing a mistake. The messages and their line numbers are only tested.
+- **Breaks.** A line has the width of the page that was asked for, less 112 pixels. The chosen lines
+  all fit in that. No breaks that keep both languages in order take fewer lines, and none with as
+  many lines cut fewer links. A sentence is refused as too wide only if one part or word is wider
+  than a line. All this takes the measured widths, with their padding and gaps, as given.
+- **Rows.** They hold every part, with its gloss, and every word, once each and in order. Each has
+  at least the room that its text was measured at, and from left to right none overlaps its
+  neighbor or passes the margin.
+- **Links.** Each joins a part and a word of its own sentence, and none counts twice. The bundles
+  stand for exactly those links. An end of a bundle is picked for a marker exactly when one of its
+  links leads to another line. A bundle has the same marker on every row, and no other bundle of the
+  sentence has it.
+- **Pages.** Every row is given to one page, in order, and a printed lesson is one page.
 
 Only tested:
-- Reading the lesson, dividing its words, looking up the names in links, and measuring text.
+- Sorting the lesson's lines into sentences, and looking up the names in links.
+- Measuring text. The widths of ASCII are compared with Liberation Sans's, and others are estimates.
 - How ties between breaks are settled, against a search of all possible breaks.
-- The drawing. Tests read generated pages back, and check that each part is above its gloss, that
-  the tiers' texts keep their order without overlapping, and that the lines and markers show exactly
-  the links that were entered.
-- The key, the division into pages, and saving them.
+- All of the drawing. Tests read generated pages back, with the place and color of every mark, and
+  check that:
+  - each part is above its gloss, and the tiers are clear of each other from top to bottom
+  - no text or marker is printed over another, and only the numbering is outside the margins
+  - the lines and markers show exactly the links that were entered
+  - each bundle has one color, a part with no link is gray, and every text has enough contrast
+- The key: which abbreviations it lists, in what order and columns, and beside which meanings.
+- Where pages end, against a plain model, and their numbering, and saving them.
 
-Checked at run time: indexes and arithmetic, and that every part and word fits on a line by itself.
+Checked at run time: indexes and arithmetic.
