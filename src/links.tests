@@ -37,3 +37,20 @@ test "a group needs exactly two sides" {
   group = each("m", "m >", "> I", "m > I ñuqa > I")
   expect complaint(" {group} ") == "expected PARTS > WORDS, but found \"{group}\""
 }
+
+// Returns the position of the one word of `translation` that `name` is linked to.
+fn word_named(name: Str, translation: Str) -> Int {
+  words = Names("word", translation.words().map(word => copy word))
+  [link] = read_group("a > {name}", Names("part", ["a"]), words) else panic("one name, one link")
+  link.word
+}
+
+test "a name that's both a word's spelling and another word's number is never guessed" {
+  expect word_named("#1", "my #1 song") fails BadLink {
+    message: `the word "#1" could be "#1" or "my", so name it in another way`,
+  }
+
+  expect word_named("#1", "it is (#1).") fails BadLink { .. }
+  expect word_named("my", "my #1 song") == 0
+  expect word_named(each("1", "#2"), "my #1 song") == 1
+}
