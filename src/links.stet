@@ -5,7 +5,8 @@ import ./breaks { Link }
 pub data BadLink { message: Text }
 
 // The parts or the words of one sentence, for looking up by name.
-pub type Names { noun: Text, pub readonly keys: List<Text> }
+pub type Names { noun: Text, spellings: List<Text>, pub readonly keys: List<Text> }
+  claim @keys == @spellings.map(spelling => key_of(spelling))
 
 // A name needn't repeat the capitals, the punctuation around a word or the style of an apostrophe.
 fn key_of(spelling: Str) -> Text {
@@ -19,7 +20,7 @@ fn key_of(spelling: Str) -> Text {
 pub fn Names.new(noun: Str, spellings: [Text]) -> Names {
   claim result.keys.size == spellings.size
 
-  Names { noun, keys: spellings.map(spelling => key_of(spelling)) }
+  Names { noun, spellings, keys: spellings.map(spelling => key_of(spelling)) }
 }
 
 // Splits "the#2" into "the" and 2.
@@ -35,6 +36,13 @@ fn split_ordinal(name: Str) -> (Str, Int?) {
 // Finds the only "the" by "the", the second "the" by "the#2", and the second item of all by "#2".
 fn Names.find(self, name: Str) -> Size {
   claim if succeeds { result < @keys.size }
+
+  // A name that's copied from the sentence never leads to some other item.
+  claim if succeeds {
+    every at in 0..@spellings.size {
+      if @spellings[at] == name { result == at }
+    }
+  }
 
   (spelling, ordinal) = split_ordinal(name)
   wanted = key_of(spelling)
