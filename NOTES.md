@@ -29,7 +29,8 @@
   pixels narrower than the page. Only sentence and page numbering goes into the margins.
 - A part or a word that's wider than a line is a mistake, which says how much wider the page has to
   be. A word is at least 18 pixels wide for each bundle that ends on it, to leave room for markers.
-- A link's name that matches several parts or words is a mistake, and a repeated link counts once.
+- A link's name that matches several parts or words is a mistake, as `#1` is in "my #1 song". A
+  repeated link counts once.
 - Parts share a bundle, and its color, when they're linked to exactly the same words. A part with no
   link is gray. Colors repeat after ten bundles.
 - Marker letters start again at "a" in each sentence. A part and a word with the same letter are

@@ -33,6 +33,21 @@ fn split_ordinal(name: Str) -> (Str, Int?) {
   (name, none)
 }
 
+// Returns the positions of the items that `spelling` matches. An empty one matches them all.
+fn Names.matching(self, spelling: Str) -> List<Size> {
+  claim every at: Size {
+    result.has(at) == (at < @keys.size and (spelling.is_empty() or @keys[at] == key_of(spelling)))
+  }
+
+  wanted = key_of(spelling)
+  var matches = List<Size>()
+  for index, key in @keys {
+    if spelling.is_empty() or key == wanted { matches.push(index) }
+  }
+
+  matches
+}
+
 // Finds the only "the" by "the", the second "the" by "the#2", and the second item of all by "#2".
 fn Names.find(self, name: Str) -> Size {
   claim if succeeds { result < @keys.size }
@@ -45,18 +60,26 @@ fn Names.find(self, name: Str) -> Size {
   }
 
   (spelling, ordinal) = split_ordinal(name)
-  wanted = key_of(spelling)
-  var matches = List<Size>()
-  for index, key in @keys {
-    if spelling.is_empty() or key == wanted { matches.push(index) }
+  var matches = @matching(name)
+  if ordinal is some(number) {
+    // The sentence may have a word such as "#1" itself, and then the name could mean that too.
+    matches = matches.filter(index => @spellings[index].has('#'))
+    if @matching(spelling).get(number - 1) is some(index) { matches.push_unique(index) }
   }
 
-  if ordinal is none and matches.size > 1 {
-    choices = "{spelling}#1 to {spelling}#{matches.size}"
-    fail BadLink { message: "the {@noun} \"{name}\" is repeated, so say which, from {choices}" }
+  if matches.is_empty() { fail BadLink { message: "there's no {@noun} \"{name}\"" } }
+  if matches.size > 1 {
+    advice = if ordinal is none {
+      "is repeated, so say which, from {name}#1 to {name}#{matches.size}"
+    } else {
+      choices = matches.map(index => "\"{@spellings[index]}\"").join(" or ")
+      "could be {choices}, so name it in another way"
+    }
+
+    fail BadLink { message: "the {@noun} \"{name}\" {advice}" }
   }
 
-  matches.get((ordinal else 1) - 1) else fail BadLink { message: "there's no {@noun} \"{name}\"" }
+  matches[0]
 }
 
 // Reads one group of links, which joins each part before its ">" to each word after it.
