@@ -54,3 +54,18 @@ test "a name that's both a word's spelling and another word's number is never gu
   expect word_named("my", "my #1 song") == 0
   expect word_named(each("1", "#2"), "my #1 song") == 1
 }
+
+test "a number may be followed by punctuation, as in a list" {
+  expect word_named("#2,", "I have 2 dogs") == 1
+  expect word_named("they#2,", "they say they slept") == 2
+}
+
+test "a part that's only a symbol is named like any other" {
+  parts = Names("part", ["ri", "-∅,", "puri", "-∅"])
+  expect read_group("-∅#1 ∅#2 > he", parts, Names("word", ["he"])).map(link => Int(link.part))
+    == [1, 3]
+}
+
+test "an apostrophe at the end of a word may be typed in any way" {
+  expect word_named(each("boys", "boys'", "boys’"), "the boysʼ house") == 1
+}
