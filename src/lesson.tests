@@ -21,31 +21,38 @@ test "links add up over groups and lines, and a repeated one counts once" {
   expect lesson.sentences[0].links.map(link => (link.part, link.word)) == [(1, 0), (0, 1), (1, 1)]
 }
 
+fn any_opening() -> Text { sim.one_of(["", "", "", "¿", "(", "«", "\""]) }
+
+fn any_ending() -> Text {
+  sim.one_of(["", "", "", ",", ".", "?»", ")", "…", "'", "’", "ʼ"])
+}
+
+fn punctuated(spelling: Str) -> Text { "{any_opening()}{spelling}{any_ending()}" }
+
 // Names an item in any way that the README allows.
 fn any_name(items: [Text], index: Int) -> Text {
   spelling = items[index]
   ordinal = items[..index + 1].count(item => item == spelling)
-  var names: List<Text> = [
-    "#{index + 1}",
-    "{spelling}#{ordinal}",
-    "{spelling.upper_ascii()},#{ordinal}",
-  ]
-  if items.count(item => item == spelling) == 1 { names.push(spelling) }
+  typed = punctuated(sim.one_of([spelling, spelling.upper_ascii()]))
+  var names: List<Text> = ["#{index + 1}{any_ending()}", "{typed}#{ordinal}{any_ending()}"]
+  if items.count(item => item == spelling) == 1 { names.push(typed) }
   sim.one_of(names)
 }
 
 type Count = Int where 1 <= it <= 8
 
-test "a sentence has just the links that its groups name" (
+test "a sentence has just the links that its groups name, whatever the punctuation" (
   part_count: Count,
   word_count: Count,
   group_count: Count,
 ) {
-  spellings: List<Text> = ["a", "ta", "tan", "t'a", "2"]
+  spellings: List<Text> = ["a", "ta", "tan", "t'a", "2", "∅", "+"]
   forms = List.filled_by(part_count, _ => sim.one_of(spellings))
   words = List.filled_by(word_count, _ => sim.one_of(spellings))
-  var source =
-    "quechua: {forms.join("-")}\ngloss: {forms.join("-")}\ntranslation: {words.join(" ")}\nlinks: ;"
+  var quechua = punctuated(forms[0])
+  for form in forms[1..] { quechua += sim.one_of([" ", "-", "="]) + punctuated(form) }
+  translation = words.map(word => punctuated(word)).join(" ")
+  var source = "quechua: {quechua}\ngloss: {quechua}\ntranslation: {translation}\nlinks: ;"
   var expected = Set<(Int, Int)>()
   for _ in 0..group_count {
     from = List.filled_by(1 + Sim.below(6), _ => Sim.below(part_count))
