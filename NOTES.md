@@ -31,6 +31,8 @@
   be. A word is at least 18 pixels wide for each bundle that ends on it, to leave room for markers.
 - A link's name that matches several parts or words is a mistake, as `#1` is in "my #1 song". A
   repeated link counts once.
+- A part or a word that's only punctuation, such as a dash, is named in full or by its position. So
+  punctuation alone before a `#` is a name, and `(#2` is the second "(".
 - Parts share a bundle, and its color, when they're linked to exactly the same words. A part with no
   link is gray. Colors repeat after ten bundles.
 - Marker letters start again at "a" in each sentence. A part and a word with the same letter are

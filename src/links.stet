@@ -8,12 +8,21 @@ pub data BadLink { message: Text }
 pub type Names { noun: Text, spellings: List<Text>, pub readonly keys: List<Text> }
   claim @keys == @spellings.map(spelling => key_of(spelling))
 
+// Unicode counts the "=" before a clitic as a symbol, and the apostrophe "ʼ" as a letter.
+fn is_punctuation(c: Char) -> Bool { c is '=' | 'ʼ' or unicode.category(c).label.starts_with("P") }
+
+// Takes the punctuation and symbols from around a word, or the punctuation from around a symbol, as
+// in the zero suffix "-∅". What has only punctuation is left whole.
+fn bare(spelling: Str) -> Str {
+  word = unicode.trim_where(spelling, c => is_punctuation(c) or unicode.is_punctuation_or_symbol(c))
+  if not word.is_empty() { return word }
+  symbol = unicode.trim_where(spelling, c => is_punctuation(c))
+  if symbol.is_empty() { spelling } else { symbol }
+}
+
 // A name needn't repeat the capitals, the punctuation around a word or the style of an apostrophe.
 fn key_of(spelling: Str) -> Text {
-  bare = unicode.trim_where(spelling, c => unicode.is_punctuation_or_symbol(c))
-  unicode.name_key(if bare.is_empty() { spelling } else { bare })
-    .replace("’", "'")
-    .replace("ʼ", "'")
+  unicode.name_key(bare(spelling)).replace("’", "'").replace("ʼ", "'")
 }
 
 // `noun` is what messages call one of the items.
@@ -23,10 +32,11 @@ pub fn Names.new(noun: Str, spellings: [Text]) -> Names {
   Names { noun, spellings, keys: spellings.map(spelling => key_of(spelling)) }
 }
 
-// Splits "the#2" into "the" and 2.
+// Splits "the#2", or "the#2," in a list, into "the" and 2.
 fn split_ordinal(name: Str) -> (Str, Int?) {
-  (spelling, after) = name.cut_last('#')
-  if after is some(digits) and digits.parse_digits(10) is some(number) {
+  (spelling, some(after)) = name.cut_last('#') else return (name, none)
+  (digits, ending) = unicode.split_prefix_where(after, c => c.is_digit())
+  if ending.chars.all(c => is_punctuation(c)) and digits.parse_digits(10) is some(number) {
     return (spelling, some(number))
   }
 
