@@ -31,6 +31,12 @@ fn sentence_using(names: [Text]) -> Text {
   "quechua: {"a ".repeat(names.size)}\ngloss: {names.join(" ")}\ntranslation: w\n"
 }
 
+test "small letters and accents don't move a name to the end of the key" {
+  defined = "abbreviation: evid = evidential\nabbreviation: Asp = aspect\n"
+  page = page_of(defined + sentence_using(["TOP", "evid", "ÉNF", "Asp", "AUG", "FUT"]), 300)
+  expect page.texts(:abbreviation) == ["Asp", "AUG", "ÉNF", "evid", "FUT", "TOP"]
+}
+
 // Reads the meaning that begins to the right of a name, and goes on down to the next name.
 fn meaning_beside(name: Mark, page: Picture) -> Text {
   notes = page.only(:note).filter(note => note.start().y >= name.start().y)
