@@ -77,6 +77,26 @@ test "read down its columns, the key is alphabetical, and each name is beside it
   expect names.map(name => (name.text, meaning_beside(name, page))) == entries.sorted()
 }
 
+// The ways to write some letters, in the order of the alphabet.
+const alphabet: List<List<Text>> = [
+  ["A", "a", "Á", "ä"],
+  ["E", "e", "É", "E\u{301}"],
+  ["N", "n", "Ñ", "ñ"],
+  ["Z", "z"],
+]
+
+test "the key follows the alphabet, however its letters are written" (count: NameCount) {
+  var names = Map<List<Int>, Text>()
+  for _ in 0..count {
+    letters = List.filled_by(1 + Sim.below(3), _ => Sim.below(alphabet.size))
+    names[letters] = letters.map(letter => sim.one_of(alphabet[letter])).join("")
+  }
+
+  defined = names.values().map(name => "abbreviation: {name} = x\n").join("")
+  page = page_of(defined + sentence_using(names.values()), 300)
+  expect page.texts(:abbreviation) == names.entry_list().sorted_by(it => it.key).map(it => it.value)
+}
+
 test "a key has as many columns as the page has room for, and they begin level" {
   (width, places) = each(
     (511, [(72, 0), (72, 16), (72, 32), (72, 48), (72, 64)]),
