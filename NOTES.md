@@ -40,8 +40,8 @@
 - An abbreviation is a piece of a gloss that's defined or all in capitals, apart from "I". A leading
   1, 2 or 3 is a person, so 1SG lists both 1 and SG. One that isn't defined gets a warning, and is
   listed as "(not defined)".
-- A key is alphabetical down each column in turn, with at most one column for each 200 pixels of a
-  line, or just one if a line is shorter.
+- A key is alphabetical down each column in turn, ignoring capitals and accents, so Ñ goes with N.
+  It has at most one column for each 200 pixels of a line, or just one if a line is shorter.
 - A sentence after the first starts a new page if that keeps it whole. A page that's too short for
   one line and its key, with any title, is made taller.
 - Saving replaces pages of the same name, one at a time. Higher-numbered pages from an earlier run

@@ -1,4 +1,5 @@
 // Draws the key to a page's abbreviations.
+import unicode
 import ./abbreviations { Glossary }
 import ./font { Style }
 import ./svg { Block, Pen }
@@ -15,9 +16,19 @@ fn draw_entry(name: Str, glossary: Glossary, left: Int, name_width: Int, width: 
   entry
 }
 
+// Returns `name` without its capitals and accents, which don't count in alphabetical order.
+fn plain_letters(name: Str) -> Text {
+  var letters = ""
+  for c in unicode.nfd(unicode.name_key(name)).chars {
+    if unicode.category(c) != :nonspacing_mark { letters.push_char(c) }
+  }
+
+  letters
+}
+
 // Lists `names` in alphabetical order, down each column in turn. With no names, there's no key.
 pub fn draw(names: Set<Text>, glossary: Glossary, width: Int) -> Block {
-  sorted = names.keys().sorted()
+  sorted = names.keys().sorted_by(name => (plain_letters(name), copy name))
   widest = sorted.map(name => Style.abbreviation.width(name)).max() else return Block { height: 0 }
   name_width = min(widest, max_name_width)
   column_count = max(width / min_column_width, 1)
