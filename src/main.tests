@@ -111,6 +111,14 @@ test "pages that are left from a longer lesson are kept, with a warning" with sc
   })
 }
 
+test "an old page gets its warning even if the one before it was removed" with scenarios {
+  with_tool(() => {
+    write_file("page-003.svg", "old")
+    expect run_command("in -o .").stderr
+      == "wordparts: warning: the pages from page-003.svg on are left from an earlier run\n"
+  })
+}
+
 test "the lesson is never overwritten" with scenarios {
   with_tool(() => {
     write_file("page-001.svg", house)
