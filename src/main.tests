@@ -119,6 +119,29 @@ test "an old page gets its warning even if the one before it was removed" with s
   })
 }
 
+test "whatever is in the folder, the warning names the first old page that's still there" (
+  is_present: [Bool; 7],
+  is_long: Bool,
+) with scenarios {
+  old_pages = ["001", "002", "003", "010", "999", "1000", "1001"].map(digits => "page-{digits}.svg")
+  others = ["page-004.png", "page-5.svg", "page-notes.svg", "my-page-006.svg"]
+  with_tool(() => {
+    for name in others { write_file(name, "other") }
+    for index, name in old_pages {
+      if is_present[index] { write_file(name, "old") }
+    }
+
+    result = run_command("-o .", input: house.repeat(if is_long { 9 } else { 1 }))
+    warning = match old_pages.first_where(name => read_file(name) == "old") {
+      some(name) => "wordparts: warning: the pages from {name} on are left from an earlier run\n"
+      none => ""
+    }
+
+    expect result.exit_code == 0 and result.stderr == warning
+    expect others.all(name => read_file(name) == "other")
+  })
+}
+
 test "the lesson is never overwritten" with scenarios {
   with_tool(() => {
     write_file("page-001.svg", house)
