@@ -25,6 +25,12 @@ type WouldOverwriteLesson {}
 
 fn page_name(number: Int) -> Text { "page-{number.zero_pad(3)}.svg" }
 
+// Returns none unless a page could have been saved as `name`.
+fn page_number(name: Str) -> Int? {
+  number = try name.trim_prefix("page-").trim_suffix(".svg").parse_digits(10)
+  if page_name(number) == name { number } else { none }
+}
+
 fn save_pages(files: [Text], folder: Path, lesson_file: cli.File?) {
   if lesson_file is some(file) {
     for number in 1..=files.size {
@@ -38,8 +44,9 @@ fn save_pages(files: [Text], folder: Path, lesson_file: cli.File?) {
   for index, svg in files { io.save("{folder}/{page_name(index + 1)}", svg) }
 
   // A later page may belong to another lesson, so it isn't ours to remove.
-  next = page_name(files.size + 1)
-  if io.exists("{folder}/{next}") {
+  numbers = io.list_names(folder).filter_map(name => page_number(name))
+  if numbers.filter(number => number > files.size).min() is some(first) {
+    next = page_name(first)
     io.print_error("wordparts: warning: the pages from {next} on are left from an earlier run")
   }
 }
