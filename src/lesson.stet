@@ -87,6 +87,8 @@ fn Reader.add(edit self, line: Entry) {
     split_label never failed and set_once never failed and Glossary.define never failed
   }
 
+  claim if succeeds { Reader.current never failed }
+
   (label, entry) = split_label(line)
   match label {
     :title => set_once(edit @title, label, entry)

@@ -95,6 +95,7 @@ fn Names.find(self, name: Str) -> Size {
 // Reads one group of links, which joins each part before its ">" to each word after it.
 pub fn read_group(group: Str, parts: Names, words: Names) -> List<Link> {
   claim if succeeds { breaks.are_within(result, parts.keys.size, words.keys.size) }
+  claim if succeeds { Names.find never failed }
 
   sides = group.split('>').map(side => unicode.words(side))
   if sides.size != 2 or sides.any(side => side.is_empty()) {
