@@ -10,6 +10,20 @@
   are both joined to three words make six links, though they're drawn as one bundle.
 - **May a title have a page to itself?** It may not, so the first sentence always begins under the
   title, even where it's then split and a page of its own would have kept it whole.
+- **Should a dash that looks like `-` divide a word?** It doesn't. Pasted with no-break hyphens,
+  "wasi‑kuna‑pi" over "house‑LOC" is drawn as one part, and the mismatch isn't reported. It could
+  divide the word, or be a mistake.
+- **Must a part and its gloss be joined by the same mark?** They needn't be, so `wasi=m-pi` over
+  `house-LOC=DIR` is drawn with no warning, though the glosses are swapped.
+- **Is a 1, 2 or 3 in a gloss always a person?** It is, so glossing iskay as `2`, or waranqa as
+  `1,000`, puts a person in the key. Such numbers have to be spelled out.
+- **May a translation be in a language that's read from right to left?** It's accepted, but its
+  words are set from left to right, so a reader of Hebrew or Arabic sees them reversed.
+- **Should saving be all or nothing?** It isn't. A run that's stopped leaves whole pages, some new
+  and some old, and perhaps a hidden temporary file. A lesson that's itself named like a page is
+  protected from being saved over only if it's given as FILE, and not on standard input.
+- **Does a huge sentence on a huge page have to be quick?** It isn't. One of 1,000 parts and 1,000
+  words takes over five minutes at the greatest width, while one of 100 takes under a second.
 
 ## Rules that must always hold
 1. Every word part stands directly above its own gloss.

@@ -39,8 +39,9 @@ wrong option, or a file that can't be read or saved.
 - The key knows [about 70 common abbreviations](src/abbreviations.stet). `abbreviation:` adds one,
   or changes its meaning, for the whole lesson.
 
-The work grows with a sentence's parts times its words. A lesson of 5,000 ordinary sentences takes
-about 8 seconds, and one sentence of 1,000 parts and 1,000 words about 3.
+The work grows with a sentence's parts times its words, and with the square of the page's width. On
+A4, a lesson of 5,000 ordinary sentences takes about 8 seconds, and one sentence of 1,000 parts and
+1,000 words about 3. That sentence takes a minute at `--width 4000`.
 
 ## What's proved, and what's tested
 
@@ -61,18 +62,23 @@ Proved:
 - **Rows.** They hold every part, with its gloss, and every word, once each and in order. Each has
   at least the room that its text was measured at, and from left to right none overlaps its
   neighbor or passes the margin.
-- **Links.** Each joins a part and a word of its own sentence, and none counts twice. The bundles
+- **Links.** A name that's copied exactly from the sentence never finds another part or word. Each
+  link that was read joins a part and a word of its own sentence, and none counts twice. The bundles
   stand for exactly those links. An end of a bundle is picked for a marker exactly when one of its
   links leads to another line. A bundle has the same marker on every row, and no other bundle of the
   sentence has it.
-- **Pages.** Every row is given to one page, in order, and a printed lesson is one page.
+- **Pages.** Every row is given a place on one page, in order, and a printed lesson is one page.
 
 Only tested:
-- Sorting the lesson's lines into sentences, and looking up the names in links.
+- Sorting the lesson's lines into sentences, and that every sentence and link that was typed is
+  kept.
+- The rest of looking up names: that a good one is accepted, and what its number, capitals and
+  punctuation do.
 - Measuring text. The widths of ASCII are compared with Liberation Sans's, and others are estimates.
 - How ties between breaks are settled, against a search of all possible breaks.
 - All of the drawing. Tests read generated pages back, with the place and color of every mark, and
   check that:
+  - each row is drawn in its place
   - each part is above its gloss, and the tiers are clear of each other from top to bottom
   - no text or marker is printed over another, and only the numbering is outside the margins
   - the lines and markers show exactly the links that were entered
