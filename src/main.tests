@@ -42,6 +42,59 @@ test "mismatched counts are reported, and nothing is drawn" with scenarios {
   })
 }
 
+fn save_lesson(source: Str) -> CommandResult { run_command("--out pages", input: source) }
+
+test "a pasted hyphen divides a word, so a missing gloss is reported" with scenarios {
+  with_tool(() => {
+    source = """
+      quechua: wasi\u{2011}kuna\u{2011}pi
+      gloss: house\u{2011}LOC
+      translation: in the houses
+      """
+    expect save_lesson(source) == CommandResult {
+      exit_code: 1,
+      stderr: "<stdin>:2: \"wasi-kuna-pi\" has 3 parts, but its gloss \"house-LOC\" has 2\n",
+    }
+  })
+}
+
+test "parts that are joined by pasted hyphens can be linked" with scenarios {
+  with_tool(() => {
+    source = """
+      quechua: wasi\u{2011}kuna\u{2010}pi
+      gloss: house-PL\u{2011}LOC
+      translation: in the houses
+      links: wasi \u{2011}kuna > houses; -pi > in
+      """
+    expect save_lesson(source)
+      == CommandResult { stdout: "Saved 1 page with 1 line. Breaks cut 0 of 3 links.\n" }
+  })
+}
+
+test "a translation keeps its pasted hyphen, which a link needn't repeat" with scenarios {
+  with_tool(() => {
+    source = """
+      quechua: riqsi-sqa wasi-pi
+      gloss: know-PTCP house-LOC
+      translation: in the well\u{2011}known house
+      links: riqsi sqa > well-known; wasi > house; pi > in
+      """
+    expect save_lesson(source)
+      == CommandResult { stdout: "Saved 1 page with 1 line. Breaks cut 0 of 4 links.\n" }
+    expect (read_file("pages/page-001.svg") else "").contains(">well\u{2011}known</text>")
+  })
+}
+
+test "other dashes don't divide a word" with scenarios {
+  word = "wasi{each("–", "—", "\u{2012}", "\u{2212}")}kuna"
+  with_tool(() => {
+    expect save_lesson("quechua: {word}\ngloss: house-PL\ntranslation: houses\n") == CommandResult {
+      exit_code: 1,
+      stderr: "<stdin>:2: \"{word}\" has 1 part, but its gloss \"house-PL\" has 2\n",
+    }
+  })
+}
+
 test "a file that isn't UTF-8 is reported by line" with scenarios {
   with_tool(() => {
     write_file("latin", concat([house, "quechua: ", [0xf1], "an\n"]))
