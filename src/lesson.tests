@@ -1,4 +1,5 @@
 import sim
+import ./samples { with_any_hyphens }
 
 const house = "quechua: wasi-pi\ngloss: house-LOC\ntranslation: at home\n"
 
@@ -27,7 +28,7 @@ fn any_ending() -> Text {
   sim.one_of(["", "", "", ",", ".", "?»", ")", "…", "'", "’", "ʼ"])
 }
 
-fn punctuated(spelling: Str) -> Text { "{any_opening()}{spelling}{any_ending()}" }
+fn punctuated(spelling: Str) -> Text { "{any_opening()}{with_any_hyphens(spelling)}{any_ending()}" }
 
 // Names an item in any way that the README allows.
 fn any_name(items: [Text], index: Int) -> Text {
@@ -48,9 +49,12 @@ test "a sentence has just the links that its groups name, whatever the punctuati
 ) {
   spellings: List<Text> = ["a", "ta", "tan", "t'a", "2", "∅", "+"]
   forms = List.filled_by(part_count, _ => sim.one_of(spellings))
-  words = List.filled_by(word_count, _ => sim.one_of(spellings))
+  words = List.filled_by(word_count, _ => sim.one_of(spellings + ["a-ta", "a-ta-n", "a–ta"]))
   var quechua = punctuated(forms[0])
-  for form in forms[1..] { quechua += sim.one_of([" ", "-", "="]) + punctuated(form) }
+  for form in forms[1..] {
+    quechua += with_any_hyphens(sim.one_of([" ", "-", "="])) + punctuated(form)
+  }
+
   translation = words.map(word => punctuated(word)).join(" ")
   var source = "quechua: {quechua}\ngloss: {quechua}\ntranslation: {translation}\nlinks: ;"
   var expected = Set<(Int, Int)>()
@@ -64,6 +68,30 @@ test "a sentence has just the links that its groups name, whatever the punctuati
 
   found = read(source).sentences[0].links
   expect found.map(link => (Int(link.part), Int(link.word))).sorted() == expected.keys().sorted()
+}
+
+// Returns a word of `count` parts, each of which is spelled as `piece`.
+fn any_word(piece: Str, count: Int) -> Text {
+  piece + List.filled_by(count - 1, _ => "{sim.one_of(["-", "="])}{piece}").join("")
+}
+
+test "just the words that don't match their glosses are reported, whatever their hyphens" (
+  word_count: Count,
+) {
+  var quechua = "", gloss = "", expected = List<Text>()
+  for index in 0..word_count {
+    (parts, glosses) = (1 + Sim.below(3), 1 + Sim.below(3))
+    word = any_word(sim.one_of(["p{index}", "ñ–{index}"]), parts)
+    its_gloss = any_word(sim.one_of(["g{index}", "g—{index}"]), glosses)
+    quechua += " {with_any_hyphens(word)}"
+    gloss += " {with_any_hyphens(its_gloss)}"
+    if parts != glosses {
+      count = parts.with_noun("part", "parts")
+      expected.push("2: \"{word}\" has {count}, but its gloss \"{its_gloss}\" has {glosses}")
+    }
+  }
+
+  expect complaints("quechua:{quechua}\ngloss:{gloss}\ntranslation: w") == expected
 }
 
 test "the mistakes of all sentences are reported, in the order of their lines" {

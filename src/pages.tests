@@ -262,6 +262,16 @@ test "only a page with a single row is ever made taller" (counts: [Count; 3]) {
   }
 }
 
+test "the pages are the same, byte for byte, whichever hyphens join the parts" (
+  counts: [Count; 3],
+) {
+  source = any_lesson(counts)
+  paper = Paper { width: 300 + Sim.below(900), height: 300 + Sim.below(900) }
+  (plain, pasted) = (lesson.read(source), lesson.read(samples.with_any_hyphens(source)))
+  expect draw(pasted, space_sentences(pasted, paper.width), paper)
+    == draw(plain, space_sentences(plain, paper.width), paper)
+}
+
 test "a long title is wrapped, and none of it is lost" {
   title = "Southern Quechua: at home, on the road and at the market"
   lines = page_of("title: {title}\n{tall_sentence(["a"])}", 300).texts(:title)

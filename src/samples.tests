@@ -39,6 +39,12 @@ pub fn Sample.source(self) -> Text {
     """
 }
 
+// Writes each "-" as any of the three hyphens that a word processor might have made of it.
+pub fn with_any_hyphens(text: Str) -> Text {
+  Text.from_chars(text.char_list()
+    .map(c => if c == '-' { sim.one_of(['-', '\u{2010}', '\u{2011}']) } else { c }))
+}
+
 // At the narrowest width, each part and each word takes a line. There's a link for each part, from
 // the first part to the last word and so on, so every link is cut if the count is even.
 pub fn all_cut(count: Size) -> Text {
