@@ -10,9 +10,6 @@
   are both joined to three words make six links, though they're drawn as one bundle.
 - **May a title have a page to itself?** It may not, so the first sentence always begins under the
   title, even where it's then split and a page of its own would have kept it whole.
-- **Should a dash that looks like `-` divide a word?** It doesn't. Pasted with no-break hyphens,
-  "wasi‑kuna‑pi" over "house‑LOC" is drawn as one part, and the mismatch isn't reported. It could
-  divide the word, or be a mistake.
 - **Must a part and its gloss be joined by the same mark?** They needn't be, so `wasi=m-pi` over
   `house-LOC=DIR` is drawn with no warning, though the glosses are swapped.
 - **Is a 1, 2 or 3 in a gloss always a person?** It is, so glossing iskay as `2`, or waranqa as
@@ -27,7 +24,8 @@
 
 ## Rules that must always hold
 1. Every word part stands directly above its own gloss.
-2. If my parts and glosses don't match in number, I'm told where, and get no page that guesses.
+2. If my parts and glosses don't match in number, I'm told where, whichever of the three hyphens I
+   used, and get no page that guesses.
 3. Both languages read in the order that I wrote them, with nothing lost, repeated, overlapping or
    past the margin.
 4. A sentence takes the fewest lines that it fits in, and no other breaks with that many lines cut
@@ -43,6 +41,7 @@
   pixels narrower than the page. Only sentence and page numbering goes into the margins.
 - A part or a word that's wider than a line is a mistake, which says how much wider the page has to
   be. A word is at least 18 pixels wide for each bundle that ends on it, to leave room for markers.
+- A message quotes a Quechua word or a gloss with `-`, whichever hyphen it was typed with.
 - A link's name that matches several parts or words is a mistake, as `#1` is in "my #1 song". A
   repeated link counts once.
 - A part or a word that's only punctuation, such as a dash, is named in full or by its position. So

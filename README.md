@@ -33,9 +33,12 @@ wrong option, or a file that can't be read or saved.
   optional.
 - Divide a word with `-`, or with `=` before a clitic, and divide its gloss into as many pieces. Join
   the words within one gloss with a period, as in `go.out`.
+- In a Quechua line or a gloss, a pasted hyphen (U+2010) or no-break hyphen (U+2011) counts as `-`,
+  and is drawn so. Other dashes, such as `–` and `—`, don't divide a word. A translation is drawn as
+  it was typed.
 - `PARTS > WORDS` links each of those parts to each of those words, and `;` separates such groups.
-  Names needn't match in capitals or in the punctuation around them. `they#2` is the second "they",
-  and `#2` is the second part or word of the sentence.
+  Names needn't match in capitals, in which of the three hyphens they use or in the punctuation
+  around them. `they#2` is the second "they", and `#2` is the second part or word of the sentence.
 - The key knows [about 70 common abbreviations](src/abbreviations.stet). `abbreviation:` adds one,
   or changes its meaning, for the whole lesson.
 
@@ -50,9 +53,10 @@ its rows and markers are handed over to be drawn.
 
 Proved:
 - **Pairing.** A Quechua line and its gloss are accepted exactly when they have as many words, each
-  word has as many parts as its gloss, and no part is empty. Words are divided at every `-` and `=`
-  and nowhere else, each part gets the gloss in its own position, and joined again the pieces are
-  the words that were typed. Splitting a line at its spaces is left to Stet's library.
+  word has as many parts as its gloss, and no part is empty. Words are divided at each of the three
+  hyphens and at `=`, and nowhere else. Each part gets the gloss in its own position, and joined
+  again the pieces are the words that were typed, with `-` for each hyphen. Splitting a line at its
+  spaces is left to Stet's library.
 - **Mistakes.** A lesson in which a mistake was found is never drawn, and the reader never refuses
   one without listing a mistake. The messages and their line numbers are only tested.
 - **Breaks.** A line has the width of the page that was asked for, less 112 pixels. The chosen lines
@@ -72,8 +76,8 @@ Proved:
 Only tested:
 - Sorting the lesson's lines into sentences, and that every sentence and link that was typed is
   kept.
-- The rest of looking up names: that a good one is accepted, and what its number, capitals and
-  punctuation do.
+- The rest of looking up names: that a good one is accepted, and what its number, capitals, hyphens
+  and punctuation do.
 - Measuring text. The widths of ASCII are compared with Liberation Sans's, and others are estimates.
 - How ties between breaks are settled, against a search of all possible breaks.
 - All of the drawing. Tests read generated pages back, with the place and color of every mark, and

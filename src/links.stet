@@ -1,6 +1,7 @@
 // Reads links such as "wasi kuna > houses", in which parts and words are named by their spelling.
 import unicode
 import ./breaks { Link }
+import ./parts { with_plain_hyphens }
 
 pub data BadLink { message: Text }
 
@@ -20,9 +21,10 @@ fn bare(spelling: Str) -> Str {
   if symbol.is_empty() { spelling } else { symbol }
 }
 
-// A name needn't repeat the capitals, the punctuation around a word or the style of an apostrophe.
+// A name needn't repeat the capitals, the punctuation around a word or the style of an apostrophe
+// or a hyphen.
 fn key_of(spelling: Str) -> Text {
-  unicode.name_key(bare(spelling)).replace("’", "'").replace("ʼ", "'")
+  with_plain_hyphens(unicode.name_key(bare(spelling))).replace("’", "'").replace("ʼ", "'")
 }
 
 // `noun` is what messages call one of the items.

@@ -12,6 +12,20 @@ pub data Unpaired { messages: List<Text> }
 // A hyphen joins a suffix, and an equals sign joins a clitic.
 const joining_marks = ascii_set("-=")
 
+// Writes "-" for the hyphen and the no-break hyphen that are pasted from word processors.
+pub fn with_plain_hyphens(text: Str) -> Text {
+  // Every other character stays as it is, even another dash.
+  claim result.char_list()
+    == text.char_list().map(c => if c is '\u{2010}' | '\u{2011}' { '-' } else { c })
+
+  var chars = text.char_list()
+  for edit c in chars {
+    if c is '\u{2010}' | '\u{2011}' { c = '-' }
+  }
+
+  Text.from_chars(chars)
+}
+
 // A word or its gloss, as the pieces that it was typed in.
 type Pieces = List<Text>
 
@@ -155,19 +169,21 @@ pub spec fn can_be_paired(words: [Str], glosses: [Str]) -> Bool {
 
 // Reads a line of Quechua, such as "wasi-pi", and its line of glosses, such as "house-LOC".
 pub fn read(quechua: Str, gloss: Str) -> List<Part> {
-  claim succeeds == can_be_paired(unicode.words(quechua), unicode.words(gloss))
+  spec typed_words = unicode.words(with_plain_hyphens(quechua))
+  spec typed_glosses = unicode.words(with_plain_hyphens(gloss))
+  claim succeeds == can_be_paired(typed_words, typed_glosses)
   claim if fails problem { not problem.messages.is_empty() }
 
   // Joined again, the pieces are the words that the learner typed, and none could be divided
   // further.
-  claim if succeeds { rejoined(result, it => it.form) == unicode.words(quechua) }
-  claim if succeeds { rejoined(result, it => it.gloss) == unicode.words(gloss) }
+  claim if succeeds { rejoined(result, it => it.form) == typed_words }
+  claim if succeeds { rejoined(result, it => it.gloss) == typed_glosses }
   claim if succeeds {
     every it in result { is_one_part(it) }
   }
 
-  words = divide(quechua)
-  glosses = divide(gloss)
+  words = divide(with_plain_hyphens(quechua))
+  glosses = divide(with_plain_hyphens(gloss))
   var messages = List<Text>()
   for at, word in words + glosses {
     invariant messages.is_empty() == every done in 0..at { all_have_text((words + glosses)[done]) }
