@@ -127,6 +127,39 @@ test "an undefined abbreviation gets one warning, and the page is still drawn" w
   })
 }
 
+test "swapped glosses get a warning, and the page is still saved" with scenarios {
+  with_tool(() => {
+    source = """
+      quechua: wasi=m-pi
+      gloss: house-LOC=DIR
+      translation: in the house
+      links: wasi > house
+      """
+    expect save_lesson(source) == CommandResult {
+      stdout: "Saved 1 page with 1 line. Breaks cut 0 of 1 link.\n",
+      stderr: "<stdin>:2: warning: the marks in \"wasi=m-pi\" and its gloss \"house-LOC=DIR\" differ\n",
+    }
+
+    page = pictures.read(read_file("pages/page-001.svg") else "")
+    expect page.texts(:form) == ["wasi", "=m", "-pi"]
+    expect page.texts(:gloss) == ["house", "-LOC", "=DIR"]
+  })
+}
+
+test "a lesson with a mistake gets no warnings" with scenarios {
+  (line, mistake) = each(
+    ("translation: home\nlinks: pi > at", "4: there's no word \"at\""),
+    (
+      "translation: {"W".repeat(46)}",
+      "1: \"{"W".repeat(46)}\" needs a page that's 13 pixels wider",
+    ),
+  )
+  with_tool(() => {
+    expect save_lesson("quechua: wasi=pi\ngloss: house-INE\n{line}")
+      == CommandResult { exit_code: 1, stderr: "<stdin>:{mistake}\n" }
+  })
+}
+
 test "pages are saved in a new folder, and summed up" with scenarios {
   with_tool(() => {
     split = "quechua: mmmmmmmm-mmmmmmmm\ngloss: a-b\ntranslation: w\nlinks: #1 #2 > w\n"
