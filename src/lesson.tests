@@ -94,6 +94,40 @@ test "just the words that don't match their glosses are reported, whatever their
   expect complaints("quechua:{quechua}\ngloss:{gloss}\ntranslation: w") == expected
 }
 
+test "each word whose marks differ from its gloss's gets one warning, in the order of the file" (
+  sentence_count: Count,
+) {
+  var lines = List<Text>(), expected = List<(Int, Text)>()
+  for sentence in 0..sentence_count {
+    var words = List<Text>(), glosses = List<Text>(), undefined = List<Text>()
+    var differing = List<Text>()
+    for index in 0..1 + Sim.below(4) {
+      count = 1 + Sim.below(4)
+      (word, gloss) = (any_word("a", count), any_word("a", count))
+      name = sim.one_of(["", "X{sentence}Y{index}"])
+      words.push(word)
+      glosses.push("{name}.{gloss}")
+      if not name.is_empty() {
+        undefined.push("warning: {name} isn't defined, so add \"abbreviation: {name} = MEANING\"")
+      }
+
+      if word != gloss {
+        differing.push("warning: the marks in \"{word}\" and its gloss \"{name}.{gloss}\" differ")
+      }
+    }
+
+    lines.push("quechua: {with_any_hyphens(words.join(" "))}")
+    expected += undefined.map(message => (Int(lines.size), message))
+    var rest: List<Text> = ["", "translation: w"]
+    gloss_at = Sim.below(3)
+    rest.insert(gloss_at, "gloss: {with_any_hyphens(glosses.join(" "))}")
+    expected += differing.map(message => (lines.size + 1 + gloss_at, message))
+    lines += rest
+  }
+
+  expect read(lines.join("\n")).warnings().map(it => (it.line_number, it.message)) == expected
+}
+
 test "the mistakes of all sentences are reported, in the order of their lines" {
   source = """
     gloss: house
