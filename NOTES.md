@@ -10,8 +10,6 @@
   are both joined to three words make six links, though they're drawn as one bundle.
 - **May a title have a page to itself?** It may not, so the first sentence always begins under the
   title, even where it's then split and a page of its own would have kept it whole.
-- **Must a part and its gloss be joined by the same mark?** They needn't be, so `wasi=m-pi` over
-  `house-LOC=DIR` is drawn with no warning, though the glosses are swapped.
 - **Is a 1, 2 or 3 in a gloss always a person?** It is, so glossing iskay as `2`, or waranqa as
   `1,000`, puts a person in the key. Such numbers have to be spelled out.
 - **May a translation be in a language that's read from right to left?** It's accepted, but its
@@ -42,6 +40,9 @@
 - A part or a word that's wider than a line is a mistake, which says how much wider the page has to
   be. A word is at least 18 pixels wide for each bundle that ends on it, to leave room for markers.
 - A message quotes a Quechua word or a gloss with `-`, whichever hyphen it was typed with.
+- Warnings come in the order of their lines, and from left to right within a line. One about marks
+  has the gloss's line number, and one about an abbreviation has the Quechua line's. A lesson with
+  mistakes gets no warnings.
 - A link's name that matches several parts or words is a mistake, as `#1` is in "my #1 song". A
   repeated link counts once.
 - A part or a word that's only punctuation, such as a dash, is named in full or by its position. So

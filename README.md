@@ -32,7 +32,8 @@ wrong option, or a file that can't be read or saved.
 - Each `quechua:` begins a sentence, which needs a `gloss:` and a `translation:`. The rest is
   optional.
 - Divide a word with `-`, or with `=` before a clitic, and divide its gloss into as many pieces. Join
-  the words within one gloss with a period, as in `go.out`.
+  the words within one gloss with a period, as in `go.out`. A word that has `-` where its gloss
+  has `=`, or the other way round, gets a warning, and is still drawn.
 - In a Quechua line or a gloss, a pasted hyphen (U+2010) or no-break hyphen (U+2011) counts as `-`,
   and is drawn so. Other dashes, such as `–` and `—`, don't divide a word. A translation is drawn as
   it was typed.
@@ -78,6 +79,7 @@ Only tested:
   kept.
 - The rest of looking up names: that a good one is accepted, and what its number, capitals, hyphens
   and punctuation do.
+- The warnings: which words and abbreviations get one, and in what order.
 - Measuring text. The widths of ASCII are compared with Liberation Sans's, and others are estimates.
 - How ties between breaks are settled, against a search of all possible breaks.
 - All of the drawing. Tests read generated pages back, with the place and color of every mark, and

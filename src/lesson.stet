@@ -7,6 +7,7 @@ import ./parts { Part }
 
 pub type Sentence {
   pub readonly line_number: Int,
+  gloss_line_number: Int,
   pub readonly parts: List<Part>,
   pub readonly words: List<Text>,  // The translation.
   pub readonly links: List<Link>,
@@ -157,6 +158,7 @@ fn Draft.finish(self) -> Sentence {
   words: List<Text> = unicode.words(translation.text).map(word => copy word)
   Sentence {
     line_number: @quechua.line_number,
+    gloss_line_number: gloss.line_number,
     parts: glossed,
     words,
     links: read_links(@links, glossed, words),
@@ -205,7 +207,9 @@ pub fn read(source: Str) -> Lesson {
   Lesson { title: reader.title?.text, glossary: reader.glossary, sentences }
 }
 
-// Returns a warning for the first use of each abbreviation that the key can't explain.
+// Returns a warning for the first use of each abbreviation that the key can't explain, and for each
+// word whose marks differ from its gloss's. They're in the order of the file, since a gloss always
+// comes after the line that begins its sentence.
 pub fn Lesson.warnings(self) -> List<Mistake> {
   var seen = Set<Text>(), found = List<Mistake>()
   for sentence in @sentences {
@@ -214,6 +218,10 @@ pub fn Lesson.warnings(self) -> List<Mistake> {
         message = "warning: {name} isn't defined, so add \"abbreviation: {name} = MEANING\""
         found.push(Mistake { line_number: sentence.line_number, message })
       }
+    }
+
+    for message in parts.differing_marks(sentence.parts) {
+      found.push(Mistake { line_number: sentence.gloss_line_number, message: "warning: {message}" })
     }
   }
 

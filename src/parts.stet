@@ -194,3 +194,18 @@ pub fn read(quechua: Str, gloss: Str) -> List<Part> {
   if not messages.is_empty() { fail Unpaired { messages } }
   pair(words, glosses)
 }
+
+// Returns a message for each word that has "-" where its gloss has "=", or the other way round.
+pub fn differing_marks(parts: [Part]) -> List<Text> {
+  var words = List<List<Part>>()
+  for it in parts {
+    if it.is_suffix { words[words.size - 1].push(it) } else { words.push([it]) }
+  }
+
+  words
+    .filter(word => word.any(it => it.form.starts_with("=") != it.gloss.starts_with("=")))
+    .map(word => {
+      (form, gloss) = (word.map(it => it.form).join(""), word.map(it => it.gloss).join(""))
+      "the marks in \"{form}\" and its gloss \"{gloss}\" differ"
+    })
+}
