@@ -11,6 +11,18 @@ test "ordinary words and numbers aren't abbreviations" {
   expect Glossary {}.used_in(each("I", "Cusco", "go.out", "3rd", "12", "1ñ", "家", "?")).is_empty()
 }
 
+test "digits that are grouped in threes are a number" {
+  expect Glossary {}.used_in(each("1,000", "2.500", "3,000,000", "1.000,50", "1,000th")).is_empty()
+  expect Glossary {}.used_in(each("1,000.PL", "-PL.1,000", "1,000PL")) == ["PL"]
+}
+
+test "a person is still found alone, or beside digits that aren't grouped in threes" {
+  expect Glossary {}.used_in(each("1.2", "1>2")) == ["1", "2"]
+  expect Glossary {}.used_in("3.POSS") == ["3", "POSS"]
+  expect Glossary {}.used_in(each("3", "3,00", "3,0000", "3>100", "3.1,000", "1,000.3")) == ["3"]
+  expect Glossary {}.used_in("PST1.100") == ["PST1"]
+}
+
 test "the learner's definitions add to the standard ones, and replace them" {
   var glossary = Glossary {}
   for definition in ["DIR = directional", "sg=singular", "12 = you and I", "1O = me"] {

@@ -160,6 +160,21 @@ test "a lesson with a mistake gets no warnings" with scenarios {
   })
 }
 
+test "a number in a gloss puts no person in the key" with scenarios {
+  with_tool(() => {
+    source = """
+      quechua: waranqa wasi-kuna-pi
+      gloss: 1,000 house-PL-LOC
+      translation: in a thousand houses
+      links: waranqa > a thousand; wasi kuna > houses; pi > in
+      """
+    expect save_lesson(source)
+      == CommandResult { stdout: "Saved 1 page with 1 line. Breaks cut 0 of 5 links.\n" }
+    page = pictures.read(read_file("pages/page-001.svg") else "")
+    expect page.texts(:abbreviation) == ["LOC", "PL"]
+  })
+}
+
 test "pages are saved in a new folder, and summed up" with scenarios {
   with_tool(() => {
     split = "quechua: mmmmmmmm-mmmmmmmm\ngloss: a-b\ntranslation: w\nlinks: #1 #2 > w\n"
