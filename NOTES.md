@@ -10,8 +10,6 @@
   are both joined to three words make six links, though they're drawn as one bundle.
 - **May a title have a page to itself?** It may not, so the first sentence always begins under the
   title, even where it's then split and a page of its own would have kept it whole.
-- **Is a 1, 2 or 3 in a gloss always a person?** It is, so glossing iskay as `2`, or waranqa as
-  `1,000`, puts a person in the key. Such numbers have to be spelled out.
 - **May a translation be in a language that's read from right to left?** It's accepted, but its
   words are set from left to right, so a reader of Hebrew or Arabic sees them reversed.
 - **Should saving be all or nothing?** It isn't. A run that's stopped leaves whole pages, some new
@@ -54,6 +52,8 @@
 - An abbreviation is a piece of a gloss that's defined or all in capitals, apart from "I". A leading
   1, 2 or 3 is a person, so 1SG lists both 1 and SG. One that isn't defined gets a warning, and is
   listed as "(not defined)".
+- A number is one to three digits and then groups of exactly three, each after a comma or a period.
+  What's beside it is read as usual, so `3.1,000` lists 3, and `1,000PL` lists PL.
 - A key is alphabetical down each column in turn, ignoring capitals and accents, so Ñ goes with N.
   It has at most one column for each 200 pixels of a line, or just one if a line is shorter.
 - A sentence after the first starts a new page if that keeps it whole. A page that's too short for

@@ -42,6 +42,8 @@ wrong option, or a file that can't be read or saved.
   around them. `they#2` is the second "they", and `#2` is the second part or word of the sentence.
 - The key knows [about 70 common abbreviations](src/abbreviations.stet). `abbreviation:` adds one,
   or changes its meaning, for the whole lesson.
+- Digits that are grouped in threes, as in `1,000` or `2.500`, are a number, and add nothing to the
+  key. A lone `1`, `2` or `3` is always a person, so spell out one, two and three.
 
 The work grows with a sentence's parts times its words, and with the square of the page's width. On
 A4, a lesson of 5,000 ordinary sentences takes about 8 seconds, and one sentence of 1,000 parts and

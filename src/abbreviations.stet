@@ -107,10 +107,37 @@ fn Glossary.is_abbreviation(self, name: Str) -> Bool {
   @meaning(name) is not none or (is_capitals and name != "I")
 }
 
+// Skips any number at the start of `text` whose digits are grouped in threes, as in "1,000".
+fn after_number(text: Str) -> Str {
+  (lead, groups) = unicode.split_prefix_where(text, c => c.is_digit())
+  if not (1 <= lead.size <= 3) { return text }
+
+  var rest = groups
+  while rest.starts_with(",") or rest.starts_with(".") {
+    (digits, after) = unicode.split_prefix_where(rest[1..], c => c.is_digit())
+    if digits.size != 3 { break }
+    rest = after
+  }
+
+  if rest.size < groups.size { rest } else { text }
+}
+
+// Splits a gloss at its punctuation, and leaves out its grouped numbers.
+fn pieces_of(gloss: Str) -> List<Text> {
+  var pieces = List<Text>(), rest = gloss
+  while not rest.is_empty() {
+    (piece, after) = unicode.split_prefix_where(after_number(rest), c => not is_separator(c))
+    pieces.push(piece)
+    rest = unicode.split_prefix_where(after, c => is_separator(c)).1
+  }
+
+  pieces
+}
+
 // Returns the abbreviations in a gloss. A person may lead another, so "1SG" has both 1 and SG.
 pub fn Glossary.used_in(self, gloss: Str) -> List<Text> {
   var names = List<Text>()
-  for name in unicode.split_where(gloss, c => is_separator(c)) {
+  for name in pieces_of(gloss) {
     has_person = name.size > 1 and name[0] is '1'..='3' and not name[1].is_digit()
     if has_person and not @own.has(name) and @is_abbreviation(name[1..]) {
       names += [name[..1], name[1..]]
