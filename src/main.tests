@@ -175,6 +175,37 @@ test "a number in a gloss puts no person in the key" with scenarios {
   })
 }
 
+test "an abbreviation has its meaning, however its accent was typed" with scenarios {
+  with_tool(() => {
+    source = """
+      abbreviation: \u{c9}NF = énfasis
+      quechua: pay=puni kunan=puni
+      gloss: ella=E\u{301}NF ahora=\u{c9}NF
+      translation: ella misma, ahora mismo
+      links: puni#1 > misma; puni#2 > mismo
+      """
+    expect save_lesson(source)
+      == CommandResult { stdout: "Saved 1 page with 1 line. Breaks cut 0 of 2 links.\n" }
+    page = pictures.read(read_file("pages/page-001.svg") else "")
+    expect page.texts(:abbreviation) == ["\u{c9}NF"]
+    expect page.texts(:note) == ["(1)", "Abbreviations", "énfasis"]
+  })
+}
+
+test "an abbreviation can't be defined again with its accent typed another way" with scenarios {
+  with_tool(() => {
+    source = """
+      abbreviation: \u{c9}NF = énfasis
+      abbreviation: E\u{301}NF = enfático
+      quechua: pay=puni
+      gloss: ella=\u{c9}NF
+      translation: ella misma
+      """
+    expect save_lesson(source)
+      == CommandResult { exit_code: 1, stderr: "<stdin>:2: \u{c9}NF is already defined\n" }
+  })
+}
+
 test "pages are saved in a new folder, and summed up" with scenarios {
   with_tool(() => {
     split = "quechua: mmmmmmmm-mmmmmmmm\ngloss: a-b\ntranslation: w\nlinks: #1 #2 > w\n"
