@@ -1,5 +1,6 @@
 // These tests look at the keys of finished pages.
 import sim
+import ./lesson
 import ./pictures { Mark, Picture }
 import ./samples { page_of }
 
@@ -95,6 +96,49 @@ test "the key follows the alphabet, however its letters are written" (count: Nam
   defined = names.values().map(name => "abbreviation: {name} = x\n").join("")
   page = page_of(defined + sentence_using(names.values()), 300)
   expect page.texts(:abbreviation) == names.entry_list().sorted_by(it => it.key).map(it => it.value)
+}
+
+// Each row has the ways to type one abbreviation. They're in the key's order.
+const spellings: List<List<Text>> = [
+  ["ENF"],
+  ["\u{c9}NF", "E\u{301}NF"],
+  ["\u{c9}nf", "E\u{301}nf"],
+  ["\u{1ec6}X", "\u{1eb8}\u{302}X", "\u{ca}\u{323}X", "E\u{323}\u{302}X", "E\u{302}\u{323}X"],
+  ["\u{d1}\u{da}", "N\u{303}\u{da}", "\u{d1}U\u{301}", "N\u{303}U\u{301}"],
+]
+
+test "however its accents are typed, an abbreviation has one entry, meaning and warning" (
+  is_defined: [Bool; 5],
+  use_counts: [NameCount?; 5],
+) {
+  var source = "", glosses: List<Text> = ["3"], warnings = List<Text>()
+  var entries: List<(Text, Text)> = [("3", "third person")]
+  for index, ways in spellings {
+    name = ways[0]
+    if is_defined[index] {
+      source += "abbreviation: {sim.one_of(ways)} = meaning {index}\n"
+    }
+
+    count = use_counts[index] else continue
+    glosses += List.filled_by(count, _ => "{sim.one_of(["", "3", "go."])}{sim.one_of(ways)}")
+    if is_defined[index] {
+      entries.push((name, "meaning {index}"))
+    } else if not name.ends_with("nf") {  // With small letters, it's an ordinary word.
+      entries.push((name, "(not defined)"))
+      warnings.push("warning: {name} isn't defined, so add \"abbreviation: {name} = MEANING\"")
+    }
+  }
+
+  source += sentence_using(glosses)
+  page = page_of(source, 500)
+  expect page.only(:abbreviation).map(name => (name.text, meaning_beside(name, page))) == entries
+  expect lesson.read(source).warnings().map(it => it.message) == warnings
+  for index, ways in spellings {
+    if is_defined[index] {
+      twice = "{source}abbreviation: {sim.one_of(ways)} = again"
+      expect lesson.read(twice) fails lesson.Mistakes { .. }
+    }
+  }
 }
 
 test "a key has as many columns as the page has room for, and they begin level" {
