@@ -28,7 +28,7 @@
    fewer links.
 5. The page shows exactly the links that I entered. Each is a drawn line or, if a break cuts it,
    the same marker at both ends.
-6. A page's key lists the abbreviations used on that page, and no others.
+6. A page's key lists each abbreviation used on that page once, and no others.
 
 ## Other rules that a user would notice
 - Among breaks that tie on lines and cut links, the fewest split Quechua words win, then the most
@@ -52,6 +52,8 @@
 - An abbreviation is a piece of a gloss that's defined or all in capitals, apart from "I". A leading
   1, 2 or 3 is a person, so 1SG lists both 1 and SG. One that isn't defined gets a warning, and is
   listed as "(not defined)".
+- An accent may be typed with its letter or as a combining mark, and the abbreviation is the same.
+  The key and messages write it composed. Capitals and accents count, so ÉNF isn't ENF or Énf.
 - A number is one to three digits and then groups of exactly three, each after a comma or a period.
   What's beside it is read as usual, so `3.1,000` lists 3, and `1,000PL` lists PL.
 - A key is alphabetical down each column in turn, ignoring capitals and accents, so Ñ goes with N.

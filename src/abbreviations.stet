@@ -76,7 +76,8 @@ const standard: Map<Text, Text> = Map.of_pairs([
   ("VBZ", "verbalizer"),
 ])
 
-// The learner's own definitions, which come before the standard ones.
+// The learner's own definitions, which come before the standard ones. Every name is kept and found
+// in NFC, so that it doesn't matter how its accents were typed.
 pub type Glossary { own: Map<Text, Text> = Map() }
 
 pub data BadDefinition { message: Text }
@@ -88,7 +89,7 @@ fn is_separator(c: Char) -> Bool { unicode.is_punctuation_or_symbol(c) or c.is_s
 // Reads a definition such as "NARR = narrative past".
 pub fn Glossary.define(edit self, definition: Str) {
   (before, after) = definition.cut('=')
-  name = unicode.trim(before)
+  name = unicode.nfc(unicode.trim(before))
   explanation = unicode.trim(after else "")
   if name.is_empty() or explanation.is_empty() or name.chars.any(c => is_separator(c)) {
     fail BadDefinition { message: "expected NAME = MEANING, with only letters and digits in NAME" }
@@ -127,7 +128,7 @@ fn pieces_of(gloss: Str) -> List<Text> {
   var pieces = List<Text>(), rest = gloss
   while not rest.is_empty() {
     (piece, after) = unicode.split_prefix_where(after_number(rest), c => not is_separator(c))
-    pieces.push(piece)
+    pieces.push(unicode.nfc(piece))
     rest = unicode.split_prefix_where(after, c => is_separator(c)).1
   }
 

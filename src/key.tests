@@ -95,7 +95,8 @@ test "the key follows the alphabet, however its letters are written" (count: Nam
 
   defined = names.values().map(name => "abbreviation: {name} = x\n").join("")
   page = page_of(defined + sentence_using(names.values()), 300)
-  expect page.texts(:abbreviation) == names.entry_list().sorted_by(it => it.key).map(it => it.value)
+  expect page.texts(:abbreviation)
+    == names.entry_list().sorted_by(it => it.key).map(it => it.value.replace("E\u{301}", "\u{c9}"))
 }
 
 // Each row has the ways to type one abbreviation. They're in the key's order.
