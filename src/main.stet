@@ -94,6 +94,9 @@ fn report(options: Options, mistakes: [lesson.Mistake]) {
 }
 
 fn main() -> u8 {
+  // Output that's lost has to be a failure that we can report. Console would exit with 101.
+  claim never uses Console except [io.write_stdout, cli.read, cli.report]
+
   options = cli.read<Options>("wordparts") catch e { return cli.report(e) }
   run(options) catch e {
     return match e {
