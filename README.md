@@ -15,7 +15,8 @@ With `--out`, it saves page-001.svg and so on, which are A4 unless you give `--w
 in pixels. Without it, it prints one long page. With no file, it reads standard input.
 
 Mistakes in the lesson are listed by line, nothing is drawn, and the exit code is 1. It's 2 for a
-wrong option, or a file that can't be read or saved.
+wrong option, a file that can't be read or saved, or output that can't be written. If only the
+summary is lost, the saved pages stay.
 
 ## Writing a lesson
 

@@ -80,7 +80,7 @@ fn run(options: Options) {
     paper = Paper { width: options.width, height: options.height else a4_height }
     files = pages.draw(source, sentences, paper)
     save_pages(files, folder.path(), options.file)
-    Console.print(summary(source, sentences, files.size))
+    io.write_stdout("{summary(source, sentences, files.size)}\n")
   } else {
     io.write_stdout(pages.draw(source, sentences, Paper { width: options.width, height: none })[0])
   }
@@ -93,11 +93,22 @@ fn report(options: Options, mistakes: [lesson.Mistake]) {
   }
 }
 
+fn print_help(lines: [LogLine]) -> u8 {
+  io.write_stdout(lines.map(line => "{line.unquoted()}\n").join("")) catch e {
+    return io.report(2, "wordparts: {e}")
+  }
+
+  0
+}
+
 fn main() -> u8 {
   // Output that's lost has to be a failure that we can report. Console would exit with 101.
   claim never uses Console except [io.write_stdout, cli.read, cli.report]
 
-  options = cli.read<Options>("wordparts") catch e { return cli.report(e) }
+  options = cli.read<Options>("wordparts", prints_help: false) catch e {
+    return if e.reason == :help { print_help(e.help) } else { cli.report(e) }
+  }
+
   run(options) catch e {
     return match e {
       lesson.Mistakes(mistakes) => {

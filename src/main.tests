@@ -112,6 +112,14 @@ test "a missing file or a wrong option exits with 2" with scenarios {
   })
 }
 
+test "--help prints the usage" with scenarios {
+  with_tool(() => {
+    result = run_command("--help")
+    expect result.exit_code == 0 and result.stderr == ""
+    expect result.stdout.starts_with("usage: wordparts [options] [FILE]\nDraws Quechua sentences")
+  })
+}
+
 test "the learner's text can't become markup" with scenarios {
   with_tool(() => {
     expect run_command("", input: "title: <b>&\n{house}").stdout.contains(">&lt;b&gt;&amp;</text>")
