@@ -1,22 +1,7 @@
 # Notes
 
 ## Open questions about the spec
-- **May a line break fall inside a Quechua word?** The spec doesn't say. It may here, between any
-  two parts, since one word can be wider than a page. A word is split only where that saves a line
-  or a link.
-- **May a line hold only one language?** It may. A long word with a short translation leaves no
-  other choice, and elsewhere it can save a link.
-- **What counts as one link?** One word part joined to one word of the translation. Two parts that
-  are both joined to three words make six links, though they're drawn as one bundle.
-- **May a title have a page to itself?** It may not, so the first sentence always begins under the
-  title, even where it's then split and a page of its own would have kept it whole.
-- **May a translation be in a language that's read from right to left?** It's accepted, but its
-  words are set from left to right, so a reader of Hebrew or Arabic sees them reversed.
-- **Should saving be all or nothing?** It isn't. A run that's stopped leaves whole pages, some new
-  and some old, and perhaps a hidden temporary file. A lesson that's itself named like a page is
-  protected from being saved over only if it's given as FILE, and not on standard input.
-- **Does a huge sentence on a huge page have to be quick?** It isn't. One of 1,000 parts and 1,000
-  words takes over five minutes at the greatest width, while one of 100 takes under a second.
+None.
 
 ## Rules that must always hold
 1. Every word part stands directly above its own gloss.
@@ -31,6 +16,10 @@
 6. A page's key lists each abbreviation used on that page once, and no others.
 
 ## Other rules that a user would notice
+- A break may fall inside a Quechua word, between any two parts, and a line may hold only one
+  language.
+- A link is one word part with one word of the translation. Two parts that are both joined to three
+  words make six links, though they're drawn as one bundle.
 - Among breaks that tie on lines and cut links, the fewest split Quechua words win, then the most
   evenly filled lines, and then the fuller earlier line.
 - A page has margins of 40 pixels, and sentence numbers hang in a gutter of 32, so a line is 112
@@ -58,7 +47,12 @@
   What's beside it is read as usual, so `3.1,000` lists 3, and `1,000PL` lists PL.
 - A key is alphabetical down each column in turn, ignoring capitals and accents, so Ñ goes with N.
   It has at most one column for each 200 pixels of a line, or just one if a line is shorter.
+- A title never has a page to itself, so the first sentence begins under it, even if that splits it.
 - A sentence after the first starts a new page if that keeps it whole. A page that's too short for
   one line and its key, with any title, is made taller.
 - Saving replaces pages of the same name, one at a time. Higher-numbered pages from an earlier run
   are left alone, with a warning.
+- Saving isn't all or nothing. A run that's stopped leaves whole pages, some new and some old, and
+  perhaps a hidden temporary file.
+- A lesson that's itself named like a page is protected from being saved over only if it's given as
+  FILE, and not on standard input.

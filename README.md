@@ -45,10 +45,12 @@ summary is lost, the saved pages stay.
   or changes its meaning, for the whole lesson.
 - Digits that are grouped in threes, as in `1,000` or `2.500`, are a number, and add nothing to the
   key. A lone `1`, `2` or `3` is always a person, so spell out one, two and three.
+- Translations are set from left to right only, so the words of Hebrew or Arabic come out reversed.
 
 The work grows with a sentence's parts times its words, and with the square of the page's width. On
 A4, a lesson of 5,000 ordinary sentences takes about 8 seconds, and one sentence of 1,000 parts and
-1,000 words about 3. That sentence takes a minute at `--width 4000`.
+1,000 words about 3. That sentence takes a minute at `--width 4000`, and over five at the greatest
+width.
 
 ## What's proved, and what's tested
 
@@ -94,5 +96,6 @@ Only tested:
   - each bundle has one color, a part with no link is gray, and every text has enough contrast
 - The key: which abbreviations it lists, in what order and columns, and beside which meanings.
 - Where pages end, against a plain model, and their numbering, and saving them.
+- The exit codes.
 
 Checked at run time: indexes and arithmetic.
