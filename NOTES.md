@@ -13,7 +13,12 @@ None.
    fewer links.
 5. The page shows exactly the links that I entered. Each is a drawn line or, if a break cuts it,
    the same marker at both ends.
-6. A page's key lists each abbreviation used on that page once, and no others.
+6. A page's key lists each abbreviation that can be read in a gloss on that page once, and no others.
+7. A practice page never gives an answer away. Two lessons that differ only in what's under the same
+   blanks, with the same links, give the same pages, byte for byte.
+8. Writing each printed answer in the blank with its number gives back my sentence exactly.
+
+On a practice page, rules 1 to 5 hold with each blank standing in for its answer.
 
 ## Other rules that a user would notice
 - A break may fall inside a Quechua word, between any two parts, and a line may hold only one
@@ -26,6 +31,7 @@ None.
   pixels narrower than the page. Only sentence and page numbering goes into the margins.
 - A part or a word that's wider than a line is a mistake, which says how much wider the page has to
   be. A word is at least 18 pixels wide for each bundle that ends on it, to leave room for markers.
+  On a practice page only what's shown is measured, but the message quotes what was typed.
 - A message quotes a Quechua word or a gloss with `-`, whichever hyphen it was typed with.
 - Warnings come in the order of their lines, and from left to right within a line. One about marks
   has the gloss's line number, and one about an abbreviation has the Quechua line's. A lesson with
@@ -51,8 +57,17 @@ None.
 - A sentence after the first starts a new page if that keeps it whole. A page that's too short for
   one line and its key, with any title, is made taller.
 - Saving replaces pages of the same name, one at a time. Higher-numbered pages from an earlier run
-  are left alone, with a warning.
+  are left alone, with a warning if they're of the same kind, study or practice.
 - Saving isn't all or nothing. A run that's stopped leaves whole pages, some new and some old, and
   perhaps a hidden temporary file.
 - A lesson that's itself named like a page is protected from being saved over only if it's given as
   FILE, and not on standard input.
+- A blank's number comes right after its line, before any closing punctuation. A row grows taller
+  only in the tiers where it has a blank.
+- Beside a blank, `ʼ` counts as punctuation, as it does in a link's name. A symbol keeps any marks
+  that combine with it, so an emoji is never cut in two. The zero suffix `-∅` is never hidden.
+- Names in `--hide` and `--only` have to match in capitals, and a space beside a comma is part of the
+  name. Accents may be typed in either way. If an option is given twice, the last one counts.
+- An unused name in `--only`, or a run with no blank, is refused before any widths are measured, and
+  gets no warnings. The message quotes every unused name.
+- The title is never hidden, and warnings quote the lesson even where it's hidden.
