@@ -12,10 +12,14 @@ pub type Names { noun: Text, spellings: List<Text>, pub readonly keys: List<Text
 // Unicode counts the "=" before a clitic as a symbol, and the apostrophe "ʼ" as a letter.
 fn is_punctuation(c: Char) -> Bool { c is '=' | 'ʼ' or unicode.category(c).label.starts_with("P") }
 
+pub fn is_punctuation_or_symbol(c: Char) -> Bool {
+  is_punctuation(c) or unicode.is_punctuation_or_symbol(c)
+}
+
 // Takes the punctuation and symbols from around a word, or the punctuation from around a symbol, as
 // in the zero suffix "-∅". What has only punctuation is left whole.
 fn bare(spelling: Str) -> Str {
-  word = unicode.trim_where(spelling, c => is_punctuation(c) or unicode.is_punctuation_or_symbol(c))
+  word = unicode.trim_where(spelling, c => is_punctuation_or_symbol(c))
   if not word.is_empty() { return word }
   symbol = unicode.trim_where(spelling, c => is_punctuation(c))
   if symbol.is_empty() { spelling } else { symbol }
