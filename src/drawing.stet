@@ -1,12 +1,11 @@
 // Draws one row of a sentence: its parts, their glosses, its words and the links between them.
 import markup
 import ./breaks { Span }
+import ./items
 import ./spacing { Cell, Row, middle }
 import ./svg { Block, Pen }
 import ./ties { End, Tie }
 
-const cell_height = 44
-const word_height = 22
 const marker_radius = 8
 const marker_height = 20
 const fan_height = 14
@@ -18,6 +17,21 @@ const palette: List<Text> = [
 ]
 
 fn color_of(tie: Tie) -> Str { palette[tie.bundle_index % palette.size] }
+
+// The baselines of the parts and glosses are measured from the top of the cells, and that of the
+// words from the top of their bars.
+data Baselines { form: Int, gloss: Int, word: Int }
+
+// A tier that has a blank stands lower, to leave 26 clear pixels for handwriting.
+fn Baselines.new(row: Row) -> Baselines {
+  form = if row.cells.any(cell => cell.part.form is :blank(_)) { 26 } else { 19 }
+  gloss = form + if row.cells.any(cell => cell.part.gloss is :blank(_)) { 30 } else { 17 }
+  word = if row.words.any(word => word.item is :blank(_)) { 28 } else { 18 }
+  Baselines { form, gloss, word }
+}
+
+fn Baselines.cell_height(self) -> Int { @gloss + 8 }
+fn Baselines.word_height(self) -> Int { @word + 4 }
 
 // The heights at which a bundle's line changes course, on the side of its parts or of its words.
 // It runs straight from the edge past any markers, so that it can't cross another bundle's marker,
@@ -98,29 +112,30 @@ fn draw_bar(span: Span, y: Int, color: Str) -> Html {
 }
 
 // The part and its gloss are centered on the same x.
-fn draw_cell(cell: Cell, row_ties: [Tie]) -> List<Html> {
+fn draw_cell(cell: Cell, row_ties: [Tie], baselines: Baselines) -> List<Html> {
   tie = row_ties.first_where(it => it.part_ends.any(end => end.span == cell.span))
   color = if tie is some(linked) { color_of(linked) } else { svg.faint_ink }
   x = middle(cell.span)
   width = cell.span.right - cell.span.left
   [
-    "<rect x='{cell.span.left}' width='{width}' height='{cell_height}' rx='4' fill='{color}' fill-opacity='0.15'/>\n",
-    Pen { style: :form, x, y: 19, anchor: :middle }.write(cell.part.form),
-    Pen { style: :gloss, x, y: 36, anchor: :middle }.write(cell.part.gloss),
+    "<rect x='{cell.span.left}' width='{width}' height='{baselines.cell_height()}' rx='4' fill='{color}' fill-opacity='0.15'/>\n",
+    items.draw(cell.part.form, :form, x, baselines.form),
+    items.draw(cell.part.gloss, :gloss, x, baselines.gloss),
   ]
 }
 
 pub fn draw_row(row: Row, row_ties: [Tie]) -> Block {
+  baselines = Baselines(row)
   word_ends = row_ties.map(tie => tie.word_ends)
   top = Side(
     row_ties.map(tie => tie.part_ends),
-    if row.cells.is_empty() { 0 } else { cell_height },
+    if row.cells.is_empty() { 0 } else { baselines.cell_height() },
     1,
   )
   bottom_depth = Side(word_ends, 0, 1).trunk
   bottom = Side(word_ends, top.trunk + trunk_height(row_ties) + bottom_depth, -1)
 
-  var shapes = row.cells.flat_map(cell => draw_cell(cell, row_ties))
+  var shapes = row.cells.flat_map(cell => draw_cell(cell, row_ties, baselines))
   for tie in row_ties {
     shapes += draw_lines(tie, top, bottom)
     shapes += tie.word_ends.map(end => draw_bar(end.span, bottom.edge, color_of(tie)))
@@ -128,9 +143,11 @@ pub fn draw_row(row: Row, row_ties: [Tie]) -> Block {
   }
 
   for word in row.words {
-    pen = Pen { style: :translation, x: middle(word.span), y: bottom.edge + 18, anchor: :middle }
-    shapes.push(pen.write(word.text))
+    shapes.push(
+      items.draw(word.item, :translation, middle(word.span), bottom.edge + baselines.word)
+    )
   }
 
-  Block { height: bottom.edge + if row.words.is_empty() { 0 } else { word_height }, shapes }
+  word_height = if row.words.is_empty() { 0 } else { baselines.word_height() }
+  Block { height: bottom.edge + word_height, shapes }
 }

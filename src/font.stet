@@ -9,6 +9,7 @@ pub table Style | pixels: Int | is_bold: Bool {
   form          | 17          | true
   gloss         | 12          | false
   translation   | 16          | false
+  blank_number  | 11          | false
   marker        | 11          | true
   abbreviation  | 12          | true
   note          | 12          | false

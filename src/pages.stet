@@ -4,6 +4,7 @@ import ./abbreviations { Glossary }
 import ./drawing
 import ./key
 import ./lesson { Lesson, Mistake, Mistakes }
+import ./practice { Hiding }
 import ./spacing { Spaced }
 import ./svg { Block, Pen }
 import ./ties
@@ -18,14 +19,22 @@ const gap_between_sentences = 40
 
 fn line_width(page_width: Pixels) -> Size { page_width - 2 * margin - gutter }
 
-pub fn space_sentences(source: Lesson, page_width: Pixels) -> List<Spaced> {
+pub fn space_sentences(
+  source: Lesson,
+  page_width: Pixels,
+  hiding: Hiding = Hiding {},
+) -> List<Spaced> {
   // A line has all of the page but two margins of 40 and a gutter of 32. These numbers are
   // written out so that the claims don't follow a slip in `line_width`.
   spec room = page_width - 112
-  claim succeeds == every sentence in source.sentences { spacing.space(sentence, room) succeeds }
+  claim succeeds == every sentence in source.sentences {
+    spacing.space(practice.exercise(sentence, hiding).view, room) succeeds
+  }
+
   claim if succeeds {
-    result.size == source.sentences.size
-      and every at in 0..result.size { result[at] == spacing.space(source.sentences[at], room) }
+    result.size == source.sentences.size and every at in 0..result.size {
+      result[at] == spacing.space(practice.exercise(source.sentences[at], hiding).view, room)
+    }
   }
 
   var spaced = List<Spaced>(), mistakes = List<Mistake>()
@@ -33,8 +42,9 @@ pub fn space_sentences(source: Lesson, page_width: Pixels) -> List<Spaced> {
     // Until there's a mistake, each sentence so far has its place in the list.
     invariant if mistakes.is_empty() { spaced.size == at }
 
-    spaced.push(spacing.space(sentence, line_width(page_width))) catch mistake {
-      mistakes.push(mistake)
+    view = practice.exercise(sentence, hiding).view
+    spaced.push(spacing.space(view, line_width(page_width))) catch too_wide {
+      mistakes.push(too_wide.mistake(sentence))
     }
   }
 
@@ -71,7 +81,10 @@ fn strips_of(sentence: Spaced, sentence_number: Int, glossary: Glossary) -> List
       block: drawing.draw_row(row, row_ties),
       sentence_number,
       row_index: index,
-      abbreviations: row.cells.flat_map(cell => glossary.used_in(cell.part.gloss)),
+      abbreviations: row.cells.flat_map(cell => match cell.part.gloss {
+        :text(gloss) => glossary.used_in(gloss)
+        :blank(_) => []
+      }),
       has_markers: row_ties.any(tie => not tie.marker.is_empty()),
     })
   }

@@ -326,7 +326,7 @@ test "pages keep every row in order, and each has the key to its own rows" (coun
 
 // A text is written on its own cell or disc.
 fn is_written_on(under: Mark, over: Mark) -> Bool {
-  (under.kind, over.kind) is (:cell, :form | :gloss) | (:disc, :marker)
+  (under.kind, over.kind) is (:cell, :form | :gloss | :blank | :blank_number) | (:disc, :marker)
     and under.area.holds(over.area)
 }
 
@@ -336,7 +336,9 @@ test "no text, cell, bar, rule or marker is printed over another" (counts: [Coun
     solids = page.marks.filter(mark => mark.kind is not :trunk | :branch | :stub)
     for index, over in solids {
       covered = solids[..index].filter(under => under.area.overlaps(over.area))
-      expect covered.size == Int(over.kind is :form | :gloss | :marker)
+      is_in_cell = over.kind is :blank | :blank_number
+        and page.only(:cell).any(cell => cell.area.holds(over.area))
+      expect covered.size == Int(over.kind is :form | :gloss | :marker or is_in_cell)
       expect covered.all(under => is_written_on(under, over))
     }
   }

@@ -25,6 +25,7 @@ pub type Kind =
   | form
   | gloss
   | translation
+  | blank_number
   | marker
   | abbreviation
   | note
@@ -32,6 +33,7 @@ pub type Kind =
   | cell
   | bar
   | rule
+  | blank
   | disc
   // paths
   | trunk
@@ -64,7 +66,7 @@ pub fn Picture.bottom(self) -> F64 { @marks.map(mark => mark.area.bottom).sorted
 pub fn Picture.rows(self) -> List<Picture> {
   var groups = Set<Int>()
   for mark in @marks {
-    if mark.kind is :form | :translation { groups.add(mark.group) }
+    if mark.kind is :form | :translation | :blank { groups.add(mark.group) }
   }
 
   groups.keys().map(group => Picture { ..self, marks: @marks.filter(mark => mark.group == group) })
@@ -161,7 +163,8 @@ fn Context.read_rectangle(self, tag: Str) -> Mark {
   x = number(find_attribute(tag, "x") else "0")
   y = number(find_attribute(tag, "y") else "0")
   height = measure(tag, "height")
-  kind: Kind = if height == 1.0 { :rule } else if height == 2.0 { :bar } else { :cell }
+  var kind: Kind = if height == 1.0 { :rule } else if height == 2.0 { :bar } else { :cell }
+  if find_attribute(tag, "class") is not none { kind = class_of(tag) }
   corners = [@at(x, y), @at(x + measure(tag, "width"), y + height)]
   opacity = number(find_attribute(tag, "fill-opacity") else "1")
   Mark { ..@outline(kind, attribute(tag, "fill"), corners), opacity }

@@ -3,6 +3,7 @@ import sim
 import ./lesson
 import ./pages { Paper, Pixels }
 import ./pictures { Picture }
+import ./practice { Hiding, Tier }
 
 // A sentence in which no two texts are alike.
 pub data Sample {
@@ -80,18 +81,24 @@ pub fn any_lesson(part_counts: [Count]) -> Text {
   source
 }
 
-// Returns a lesson's saved pages, or its one printed page.
-pub fn any_pages(part_counts: [Count]) -> List<Picture> {
-  height: Pixels? = if Sim.below(4) == 0 { none } else { 300 + Sim.below(900) }
-  pages_of(any_lesson(part_counts), Paper { width: 300 + Sim.below(900), height })
+// Hides at least one tier.
+pub fn any_hiding() -> Hiding {
+  Hiding { tiers: List.filled_by(1 + Sim.below(4), _ => sim.one_of(Tier.all)) }
 }
 
-pub fn pages_of(source: Str, paper: Paper) -> List<Picture> {
+// Returns a lesson's saved pages, or its one printed page, and then the same with blanks.
+pub fn any_pages(part_counts: [Count]) -> List<Picture> {
+  height: Pixels? = if Sim.below(4) == 0 { none } else { 300 + Sim.below(900) }
+  (source, paper) = (any_lesson(part_counts), Paper { width: 300 + Sim.below(900), height })
+  pages_of(source, paper) + pages_of(source, paper, any_hiding())
+}
+
+pub fn pages_of(source: Str, paper: Paper, hiding: Hiding = Hiding {}) -> List<Picture> {
   entered = lesson.read(source)
-  pages.draw(entered, pages.space_sentences(entered, paper.width), paper)
+  pages.draw(entered, pages.space_sentences(entered, paper.width, hiding), paper)
     .map(svg => pictures.read(svg))
 }
 
-pub fn page_of(source: Str, width: Pixels) -> Picture {
-  pages_of(source, Paper { width, height: none })[0]
+pub fn page_of(source: Str, width: Pixels, hiding: Hiding = Hiding {}) -> Picture {
+  pages_of(source, Paper { width, height: none }, hiding)[0]
 }

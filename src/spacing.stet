@@ -1,9 +1,9 @@
 // Spaces the three tiers of a sentence, and sets them in rows. All sizes are in pixels.
 import ./breaks { Line, Shape, Span, are_apart, width_of }
 import ./bundles { Bundle }
-import ./font { Style }
+import ./items
 import ./lesson { Mistake, Sentence }
-import ./parts { Part }
+import ./practice { Item, Pair, View }
 
 // The room for one end of a bundle. It's kept whether or not a marker is needed there, so that no
 // width depends on where the breaks fall.
@@ -16,9 +16,9 @@ const gap_between_words = 6
 const max_extra_gap = 18  // Words that are further apart stop reading as a sentence.
 
 // A part and its gloss share one cell, so nothing can move one without the other.
-pub data Cell { part: Part, span: Span }
+pub data Cell { part: Pair, span: Span }
 
-pub data Word { text: Text, span: Span }
+pub data Word { item: Item, span: Span }
 
 // One line of a sentence. Its spans are measured from the left margin.
 pub data Row { line: Line, cells: List<Cell>, words: List<Word> }
@@ -27,17 +27,17 @@ pub data Spaced { rows: List<Row>, bundles: List<Bundle> }
 
 pub fn middle(span: Span) -> Size { (span.left + span.right) / 2 }
 
-fn part_spans(glossed: [Part]) -> List<Span> {
+fn part_spans(glossed: [Pair]) -> List<Span> {
   claim result.size == glossed.size and are_apart(result)
   claim every at in 0..glossed.size {
     width_of(result[at])
-      >= max(Style.form.width(glossed[at].form), Style.gloss.width(glossed[at].gloss))
+      >= max(items.width(glossed[at].form, :form), items.width(glossed[at].gloss, :gloss))
   }
 
   var spans = List<Span>(), right = 0
   for piece in glossed {
     left = right + if piece.is_suffix { gap_between_parts } else { gap_between_quechua_words }
-    text_width = max(Style.form.width(piece.form), Style.gloss.width(piece.gloss))
+    text_width = max(items.width(piece.form, :form), items.width(piece.gloss, :gloss))
     right = left + max(text_width + 2 * cell_padding, end_width)
     spans.push(Span { left, right })
   }
@@ -45,22 +45,22 @@ fn part_spans(glossed: [Part]) -> List<Span> {
   spans
 }
 
-fn word_spans(words: [Text], bundled: [Bundle]) -> List<Span> {
+fn word_spans(words: [Item], bundled: [Bundle]) -> List<Span> {
   claim result.size == words.size and are_apart(result)
-  claim every at in 0..words.size { width_of(result[at]) >= Style.translation.width(words[at]) }
+  claim every at in 0..words.size { width_of(result[at]) >= items.width(words[at], :translation) }
 
   var spans = List<Span>(), right = 0
   for index, word in words {
     left = right + gap_between_words
     ends = bundled.count(bundle => bundle.words.has(index))
-    right = left + max(Style.translation.width(word), ends * end_width)
+    right = left + max(items.width(word, :translation), ends * end_width)
     spans.push(Span { left, right })
   }
 
   spans
 }
 
-fn shape_of(sentence: Sentence, bundled: [Bundle], line_width: Size) -> Shape {
+fn shape_of(sentence: View, bundled: [Bundle], line_width: Size) -> Shape {
   claim result.links == sentence.links and result.line_width == line_width
   claim every at in 0..sentence.parts.size {
     result.suffixes.has(at) == sentence.parts[at].is_suffix
@@ -80,18 +80,24 @@ fn shape_of(sentence: Sentence, bundled: [Bundle], line_width: Size) -> Shape {
   }
 }
 
+// `position` counts through a sentence's parts and then its words.
+pub data TooWide { position: Size, excess: Int }
+
+// The message quotes what was typed, even if it's hidden, so that the learner can find it.
+pub fn TooWide.mistake(self, typed: Sentence) -> Mistake {
+  name = (typed.parts.map(piece => piece.form) + typed.words)[@position]
+  message = "\"{name}\" needs a page that's {@excess.with_noun("pixel", "pixels")} wider"
+  Mistake { line_number: typed.line_number, message }
+}
+
 // Breaks fall only between items, so each has to fit on a line by itself.
-fn check_widths(sentence: Sentence, shape: Shape) {
+fn check_widths(shape: Shape) {
   claim succeeds == breaks.items_fit(shape)
 
   spans = shape.parts + shape.words
   widest = spans.find_max_by(span => span.right - span.left) else return
   excess = spans[widest].right - spans[widest].left - shape.line_width
-  if excess > 0 {
-    name = (sentence.parts.map(piece => piece.form) + sentence.words)[widest]
-    message = "\"{name}\" needs a page that's {excess.with_noun("pixel", "pixels")} wider"
-    fail Mistake { line_number: sentence.line_number, message }
-  }
+  if excess > 0 { fail TooWide { position: widest, excess } }
 }
 
 fn moved(span: Span, by: Int) -> Span { Span { left: span.left + by, right: span.right + by } }
@@ -99,7 +105,7 @@ fn moved(span: Span, by: Int) -> Span { Span { left: span.left + by, right: span
 // A translation is usually narrower than its glossed Quechua. Spreading and centering it in the
 // spare width makes its links steeper, and so easier to follow.
 fn spread(edit words: List<Word>, spare: Size) {
-  claim words.map(word => word.text) == (old words).map(word => word.text)
+  claim words.map(word => word.item) == (old words).map(word => word.item)
   claim every at in 0..words.size {
     width_of(words[at].span) == width_of((old words)[at].span)
       and words[at].span.right <= (old words)[at].span.right + spare
@@ -115,12 +121,12 @@ fn spread(edit words: List<Word>, spare: Size) {
 }
 
 // The row has just the parts and words that its line calls for, in order.
-pub spec fn is_row_of(sentence: Sentence, row: Row) -> Bool {
+pub spec fn is_row_of(sentence: View, row: Row) -> Bool {
   Line { start, end } = row.line
   start.part <= end.part <= sentence.parts.size
     and start.word <= end.word <= sentence.words.size
     and row.cells.map(cell => cell.part) == sentence.parts[start.part..end.part]
-    and row.words.map(word => word.text) == sentence.words[start.word..end.word]
+    and row.words.map(word => word.item) == sentence.words[start.word..end.word]
 }
 
 // In each tier of the row, nothing overlaps or passes the margin.
@@ -144,7 +150,7 @@ spec fn keeps_widths(shape: Shape, row: Row) -> Bool {
     }
 }
 
-fn set_row(sentence: Sentence, shape: Shape, line: Line) -> Row {
+fn set_row(sentence: View, shape: Shape, line: Line) -> Row {
   require line.start.part <= line.end.part <= sentence.parts.size
   require line.start.word <= line.end.word <= sentence.words.size
   proved require are_apart(shape.parts),
@@ -162,7 +168,7 @@ fn set_row(sentence: Sentence, shape: Shape, line: Line) -> Row {
 
   for index in start.word..end.word {
     span = moved(shape.words[index], -shape.words[start.word].left)
-    words.push(Word { text: sentence.words[index], span })
+    words.push(Word { item: sentence.words[index], span })
   }
 
   spare = (cells.last()?.span.right else 0) - (words.last()?.span.right else 0)
@@ -170,15 +176,15 @@ fn set_row(sentence: Sentence, shape: Shape, line: Line) -> Row {
   Row { line, cells, words }
 }
 
-pub spec fn all_parts(rows: [Row]) -> [Part] {
+pub spec fn all_parts(rows: [Row]) -> [Pair] {
   rows.flat_map(row => row.cells.map(cell => cell.part))
 }
 
-pub spec fn all_words(rows: [Row]) -> [Text] {
-  rows.flat_map(row => row.words.map(word => word.text))
+pub spec fn all_words(rows: [Row]) -> [Item] {
+  rows.flat_map(row => row.words.map(word => word.item))
 }
 
-pub fn space(sentence: Sentence, line_width: Size) -> Spaced {
+pub fn space(sentence: View, line_width: Size) -> Spaced {
   claim if succeeds { all_parts(result.rows) == sentence.parts }
   claim if succeeds { all_words(result.rows) == sentence.words }
   claim if succeeds {
@@ -199,8 +205,8 @@ pub fn space(sentence: Sentence, line_width: Size) -> Spaced {
     every row in result.rows {
       every cell in row.cells {
         width_of(cell.span)
-          >= max(Style.form.width(cell.part.form), Style.gloss.width(cell.part.gloss))
-      } and every word in row.words { width_of(word.span) >= Style.translation.width(word.text) }
+          >= max(items.width(cell.part.form, :form), items.width(cell.part.gloss, :gloss))
+      } and every word in row.words { width_of(word.span) >= items.width(word.item, :translation) }
     }
   }
 
@@ -216,7 +222,7 @@ pub fn space(sentence: Sentence, line_width: Size) -> Spaced {
 
   bundled = bundles.gather(sentence.links, sentence.parts.size)
   shape = shape_of(sentence, bundled, line_width)
-  check_widths(sentence, shape)
+  check_widths(shape)
   lines = breaks.choose_lines(shape)
   var rows = List<Row>()
   for at, line in lines {

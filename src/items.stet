@@ -1,0 +1,55 @@
+// Measures and draws a part, a gloss or a word, which may be a blank.
+import markup
+import ./font { Style }
+import ./practice { Blank, Item }
+import ./svg { Pen }
+
+const rule_length = 96
+const gap = 2  // This keeps a blank's number and punctuation off its ruled line.
+
+fn number_of(blank: Blank) -> Text { "[{blank.number}]" }
+
+fn room_for(punctuation: Str, style: Style) -> Size {
+  if punctuation.is_empty() { 0 } else { style.width(punctuation) + gap }
+}
+
+pub fn width(item: Item, style: Style) -> Size {
+  match item {
+    :text(text) => style.width(text)
+    :blank(blank) => {
+      room_for(blank.before, style)
+        + rule_length
+        + room_for(number_of(blank), :blank_number)
+        + room_for(blank.after, style)
+    }
+  }
+}
+
+// From left to right, a blank has its opening punctuation, its ruled line, its number and its
+// closing punctuation.
+fn draw_blank(blank: Blank, style: Style, left: Int, y: Int) -> Html {
+  number = number_of(blank)
+  rule_left = left + room_for(blank.before, style)
+  number_right = rule_left + rule_length + room_for(number, :blank_number)
+  right = number_right + room_for(blank.after, style)
+
+  var shapes = List<Html>()
+  if not blank.before.is_empty() { shapes.push(Pen { style, x: left, y }.write(blank.before)) }
+  shapes.push(
+    "<rect class='blank' x='{rule_left}' y='{y}' width='{rule_length}' height='1' fill='{svg.ink}'/>\n"
+  )
+  shapes.push(Pen { style: :blank_number, x: number_right, y, anchor: :end }.write(number))
+  if not blank.after.is_empty() {
+    shapes.push(Pen { style, x: right, y, anchor: :end }.write(blank.after))
+  }
+
+  "{shapes}"
+}
+
+// The item is centered on `x`, and `y` is its baseline.
+pub fn draw(item: Item, style: Style, x: Int, y: Int) -> Html {
+  match item {
+    :text(text) => Pen { style, x, y, anchor: :middle }.write(text)
+    :blank(blank) => draw_blank(blank, style, x - width(item, style) / 2, y)
+  }
+}
