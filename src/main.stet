@@ -4,54 +4,85 @@ import io
 import ./breaks
 import ./lesson
 import ./pages { Paper, Pixels }
+import ./practice { Hiding, Tier }
 import ./spacing { Spaced }
 
 const a4_width = 794
 const a4_height = 1123
 
-// Draws Quechua sentences with their glosses and translations, as SVG study pages.
+// Draws Quechua sentences with their glosses and translations, as SVG study or practice pages.
 data Options {
   file: cli.File?,           // the lesson, or standard input if it's left out
   out: cli.File?,            // save the pages in this folder, instead of printing one long page
   width: Pixels = a4_width,  // the width of a page
   height: Pixels?,           // the height of a saved page, which is A4's if it's left out
+  // make a practice page, with blanks for any of quechua,gloss,translation
+  hide: Tiers?,
 } where height is none or out is not none, "--height needs --out"
 
 Options is cli.Cli {
-  file as "FILE", out as "-o --out FOLDER", width as "--width PIXELS", height as "--height PIXELS"
+  file as "FILE",
+  out as "-o --out FOLDER",
+  width as "--width PIXELS",
+  height as "--height PIXELS",
+  hide as "--hide TIERS"
 }
+
+type Tiers { all: List<Tier> }
+
+Tiers is Shown {
+  fn text(self) -> Text { @all.map(tier => copy tier.name).join(",") }
+}
+
+Tiers is FromText {
+  misfit = "takes quechua, gloss or translation, with commas between them"
+
+  fn read(text: Str) -> Tiers? {
+    var all = List<Tier>()
+    for name in text.split(',') { all.push(try Tier.from_name(name)) }
+    Tiers { all }
+  }
+}
+
+fn Options.hiding(self) -> Hiding { Hiding { tiers: @hide?.all else [] } }
 
 type WouldOverwriteLesson {}
 
-fn page_name(number: Int) -> Text { "page-{number.zero_pad(3)}.svg" }
-
-// Returns none unless a page could have been saved as `name`.
-fn page_number(name: Str) -> Int? {
-  number = try name.trim_prefix("page-").trim_suffix(".svg").parse_digits(10)
-  if page_name(number) == name { number } else { none }
+// Each kind of page has its own names, so that both can share a folder.
+table PageKind | prefix: Str {
+  study        | "page-"
+  practice     | "practice-"
 }
 
-fn save_pages(files: [Text], folder: Path, lesson_file: cli.File?) {
+fn PageKind.page_name(self, number: Int) -> Text { "{@prefix}{number.zero_pad(3)}.svg" }
+
+// Returns none unless a page of this kind could have been saved as `name`.
+fn PageKind.page_number(self, name: Str) -> Int? {
+  number = try name.trim_prefix(@prefix).trim_suffix(".svg").parse_digits(10)
+  if @page_name(number) == name { number } else { none }
+}
+
+fn save_pages(files: [Text], kind: PageKind, folder: Path, lesson_file: cli.File?) {
   if lesson_file is some(file) {
     for number in 1..=files.size {
-      if io.is_same_file(file.path(), "{folder}/{page_name(number)}") {
+      if io.is_same_file(file.path(), "{folder}/{kind.page_name(number)}") {
         fail WouldOverwriteLesson {}
       }
     }
   }
 
   io.make_folders(folder)
-  for index, svg in files { io.save("{folder}/{page_name(index + 1)}", svg) }
+  for index, svg in files { io.save("{folder}/{kind.page_name(index + 1)}", svg) }
 
   // A later page may belong to another lesson, so it isn't ours to remove.
-  numbers = io.list_names(folder).filter_map(name => page_number(name))
+  numbers = io.list_names(folder).filter_map(name => kind.page_number(name))
   if numbers.filter(number => number > files.size).min() is some(first) {
-    next = page_name(first)
+    next = kind.page_name(first)
     io.print_error("wordparts: warning: the pages from {next} on are left from an earlier run")
   }
 }
 
-fn summary(source: lesson.Lesson, sentences: [Spaced], page_count: Int) -> Text {
+fn summary(source: lesson.Lesson, sentences: [Spaced], page_count: Int, blank_count: Int) -> Text {
   var cut = 0
   for index, sentence in source.sentences {
     cut += breaks.count_cut(sentence.links, sentences[index].rows.map(row => row.line))
@@ -59,28 +90,35 @@ fn summary(source: lesson.Lesson, sentences: [Spaced], page_count: Int) -> Text 
 
   links = source.sentences.sum(sentence => sentence.links.size).with_noun("link", "links")
   lines = sentences.sum(sentence => sentence.rows.size).with_noun("line", "lines")
-  "Saved {page_count.with_noun("page", "pages")} with {lines}. Breaks cut {cut} of {links}."
+  blanks = if blank_count > 0 { " and {blank_count.with_noun("blank", "blanks")}" } else { "" }
+  "Saved {page_count.with_noun("page", "pages")} with {lines}{blanks}. Breaks cut {cut} of {links}."
 }
 
 fn run(options: Options) {
-  // What's drawn is the lesson that was read, broken for the width that was asked for.
+  // What's drawn is the lesson that was read, with the blanks and the width that were asked for.
   claim before pages.draw(source, sentences, paper) {
     paper.width == options.width
       and (any lesson.read(_) returned entered { identical(entered, source) })
-      and any pages.space_sentences(spaced_source, width) returned spaced {
-        identical(spaced_source, source) and width == paper.width and spaced == sentences
+      and any pages.space_sentences(spaced_source, width, hiding) returned spaced {
+        identical(spaced_source, source)
+          and width == paper.width
+          and spaced == sentences
+          and identical(hiding, options.hiding())
       }
   }
 
   input = io.reader_or_stdin(options.file?.path()).read_all()
   source = lesson.read(lesson.decode(input))
-  sentences = pages.space_sentences(source, options.width)
+  answers = if options.hide is none { [] } else { practice.answers(source, options.hiding()) }
+  sentences = pages.space_sentences(source, options.width, options.hiding())
   report(options, source.warnings())
   if options.out is some(folder) {
     paper = Paper { width: options.width, height: options.height else a4_height }
     files = pages.draw(source, sentences, paper)
-    save_pages(files, folder.path(), options.file)
-    io.write_stdout("{summary(source, sentences, files.size)}\n")
+    kind: PageKind = if options.hide is none { :study } else { :practice }
+    save_pages(files, kind, folder.path(), options.file)
+    blank_count = answers.sum(of_sentence => of_sentence.size)
+    io.write_stdout("{summary(source, sentences, files.size, blank_count)}\n")
   } else {
     io.write_stdout(pages.draw(source, sentences, Paper { width: options.width, height: none })[0])
   }
@@ -114,6 +152,10 @@ fn main() -> u8 {
       lesson.Mistakes(mistakes) => {
         report(options, mistakes.all)
         1
+      }
+      practice.Refusal(refusal) => {
+        io.print_error("wordparts: {refusal.message}")
+        2
       }
       WouldOverwriteLesson(_) => io.report(2, "wordparts: a page would overwrite the lesson")
       io.Error(reason) => io.report(2, "wordparts: {reason}")

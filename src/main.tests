@@ -298,3 +298,101 @@ test "no page is saved if a later one would overwrite the lesson" with scenarios
     expect read_file("page-002.svg") == house.repeat(9) and read_file("page-001.svg") is none
   })
 }
+
+const houses = """
+  quechua: wasi-kuna-pi
+  gloss: house-PL-LOC
+  translation: in the houses
+  links: wasi kuna > houses; pi > in
+
+  """
+
+fn saved_names() -> List<Text> {
+  ["page-001.svg", "page-002.svg", "practice-001.svg", "practice-002.svg"]
+    .map(name => copy name)
+    .filter(name => read_file("pages/{name}") is not none)
+}
+
+test "a practice page is saved under its own name, and its blanks are counted" with scenarios {
+  with_tool(() => {
+    expect run_command("--hide gloss --out pages", input: houses) == CommandResult {
+      stdout: "Saved 1 page with 1 line and 3 blanks. Breaks cut 0 of 3 links.\n",
+    }
+
+    expect saved_names() == ["practice-001.svg"]
+    page = pictures.read(read_file("pages/practice-001.svg") else "")
+    expect page.only(:blank).size == 3 and page.texts(:note) == ["(1)"]
+  })
+}
+
+test "lines are broken afresh for what's shown" with scenarios {
+  herder = """
+    quechua: michiq
+    gloss: person.who.looks.after.the.llamas.on.the.high.pasture
+    translation: herder
+    links: michiq > herder
+    """
+  with_tool(() => {
+    expect run_command("--hide gloss --width 300 --out pages", input: houses) == CommandResult {
+      stdout: "Saved 1 page with 3 lines and 3 blanks. Breaks cut 2 of 3 links.\n",
+    }
+
+    expect run_command("--hide gloss --width 300 --out pages", input: herder)
+      == CommandResult { stdout: "Saved 1 page with 1 line and 1 blank. Breaks cut 0 of 1 link.\n" }
+  })
+}
+
+test "one long practice page is printed, with the usual warnings" with scenarios {
+  with_tool(() => {
+    source = house.replace("LOC", "INE").repeat(20)
+    result = run_command("--hide translation,gloss,translation", input: source)
+    expect result.exit_code == 0 and pictures.read(result.stdout).only(:blank).size == 80
+    expect result.stderr.contains("INE") and result.stderr == run_command("", input: source).stderr
+  })
+}
+
+test "saving one kind of page never touches or warns about the other" with scenarios {
+  (own, other, options) = each(("page", "practice", ""), ("practice", "page", " --hide gloss"))
+  with_tool(() => {
+    for number in 1..=2 { write_file("{other}-00{number}.svg", house) }
+    result = run_command("{other}-001.svg -o .{options}")
+    expect result.exit_code == 0 and result.stderr == ""
+    expect [1, 2].all(number => read_file("{other}-00{number}.svg") == house)
+
+    write_file("{own}-003.svg", "old")
+    expect run_command("in -o .{options}").stderr
+      == "wordparts: warning: the pages from {own}-003.svg on are left from an earlier run\n"
+
+    write_file("{own}-001.svg", house)
+    expect run_command("{own}-001.svg -o .{options}")
+      == CommandResult { exit_code: 2, stderr: "wordparts: a page would overwrite the lesson\n" }
+  })
+}
+
+// The command has to exit with 2, and print and save nothing. This returns its message.
+fn refusal_of(arguments: Str, source: Str) -> Text {
+  result = run_command(arguments, input: source)
+  expect result.exit_code == 2 and result.stdout == "" and saved_names().is_empty()
+  result.stderr
+}
+
+test "an empty or unknown tier is refused, even before the lesson's mistakes" with scenarios {
+  tiers = each("", "gloss,", ",gloss", "gloss,,quechua", "links", "gloss,Quechua")
+  with_tool(() => {
+    expect refusal_of("--hide={tiers} -o pages", each(houses, "nonsense"))
+      .contains("takes quechua, gloss or translation")
+  })
+}
+
+test "a run with no blank is refused, unless the lesson has a mistake" with scenarios {
+  with_tool(() => {
+    source = "quechua: wasi\ngloss: XYZ\ntranslation: —\n"
+    expect refusal_of("--hide translation -o pages", source)
+      == "wordparts: nothing would be hidden, so there are no blanks to fill in\n"
+    expect run_command("--hide translation", input: "{source}links: wasi > home")
+      == CommandResult { exit_code: 1, stderr: "<stdin>:4: there's no word \"home\"\n" }
+    expect pictures.read(run_command("--hide translation", input: source + house).stdout)
+        .texts(:form)
+      == ["wasi", "wasi", "-pi"]
+  })
+}

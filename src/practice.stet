@@ -1,7 +1,7 @@
 // Decides what a page shows of each sentence, and takes out the answers that blanks stand in for.
 import unicode
 import ./breaks { Link }
-import ./lesson { Sentence }
+import ./lesson { Lesson, Sentence }
 import ./links
 
 pub type Tier = quechua | gloss | translation
@@ -45,28 +45,41 @@ fn find_answer(typed: Str) -> (Size, Size)? {
   found
 }
 
-// Makes a blank of `typed` if it's wanted and has an answer, which is then added to `answers`.
-fn show(typed: Str, is_wanted: Bool, edit answers: List<Text>) -> Item {
+// Makes a blank of `typed` if it's wanted and has an answer, which is then added to `taken`.
+fn show(typed: Str, is_wanted: Bool, edit taken: List<Text>) -> Item {
   if not is_wanted { return :text(typed) }
   (start, end) = find_answer(typed) else return :text(typed)
-  answers.push(typed[start..end])
-  :blank(Blank { before: typed[..start], number: answers.size, after: typed[end..] })
+  taken.push(typed[start..end])
+  :blank(Blank { before: typed[..start], number: taken.size, after: typed[end..] })
 }
 
-fn show_tier(typed: [Text], is_hidden: Bool, edit answers: List<Text>) -> List<Item> {
+fn show_tier(typed: [Text], is_hidden: Bool, edit taken: List<Text>) -> List<Item> {
   var items = List<Item>()
-  for text in typed { items.push(show(text, is_hidden, edit answers)) }
+  for text in typed { items.push(show(text, is_hidden, edit taken)) }
   items
 }
 
 pub fn exercise(sentence: Sentence, hiding: Hiding) -> Exercise {
-  var answers = List<Text>()
-  forms = show_tier(sentence.parts.map(it => it.form), hiding.tiers.has(:quechua), edit answers)
-  glosses = show_tier(sentence.parts.map(it => it.gloss), hiding.tiers.has(:gloss), edit answers)
-  words = show_tier(sentence.words, hiding.tiers.has(:translation), edit answers)
+  var taken = List<Text>()
+  forms = show_tier(sentence.parts.map(it => it.form), hiding.tiers.has(:quechua), edit taken)
+  glosses = show_tier(sentence.parts.map(it => it.gloss), hiding.tiers.has(:gloss), edit taken)
+  words = show_tier(sentence.words, hiding.tiers.has(:translation), edit taken)
   parts = List.filled_by(sentence.parts.size, at => {
     Pair { form: forms[at], gloss: glosses[at], is_suffix: sentence.parts[at].is_suffix }
   })
 
-  Exercise { view: View { parts, words, links: sentence.links }, answers }
+  Exercise { view: View { parts, words, links: sentence.links }, answers: taken }
+}
+
+// Says why a lesson can't be practiced in the way that was asked for.
+pub data Refusal { message: Text }
+
+// Returns the answers of each sentence.
+pub fn answers(source: Lesson, hiding: Hiding) -> List<List<Text>> {
+  found = source.sentences.map(sentence => exercise(sentence, hiding).answers)
+  if found.all(of_sentence => of_sentence.is_empty()) {
+    fail Refusal { message: "nothing would be hidden, so there are no blanks to fill in" }
+  }
+
+  found
 }
