@@ -1,6 +1,7 @@
 // The wordparts command. This is the only module that reads or writes anything.
 import cli
 import io
+import unicode
 import ./breaks
 import ./lesson
 import ./pages { Paper, Pixels }
@@ -18,14 +19,19 @@ data Options {
   height: Pixels?,           // the height of a saved page, which is A4's if it's left out
   // make a practice page, with blanks for any of quechua,gloss,translation
   hide: Tiers?,
-} where height is none or out is not none, "--height needs --out"
+  // hide only the parts with these abbreviations, such as LOC,PL, and their glosses and words
+  only: Names?,
+}
+  where height is none or out is not none, "--height needs --out",
+    only is none or hide is not none, "--only needs --hide"
 
 Options is cli.Cli {
   file as "FILE",
   out as "-o --out FOLDER",
   width as "--width PIXELS",
   height as "--height PIXELS",
-  hide as "--hide TIERS"
+  hide as "--hide TIERS",
+  only as "--only NAMES"
 }
 
 type Tiers { all: List<Tier> }
@@ -44,7 +50,22 @@ Tiers is FromText {
   }
 }
 
-fn Options.hiding(self) -> Hiding { Hiding { tiers: @hide?.all else [] } }
+type Names { all: List<Text> }
+
+Names is Shown {
+  fn text(self) -> Text { @all.join(",") }
+}
+
+Names is FromText {
+  misfit = "takes abbreviations, with commas between them, and none can be empty"
+
+  fn read(text: Str) -> Names? {
+    all = text.split(',').map(name => unicode.nfc(name))
+    if all.any(name => name.is_empty()) { none } else { Names { all } }
+  }
+}
+
+fn Options.hiding(self) -> Hiding { Hiding { tiers: @hide?.all else [], only: @only?.all } }
 
 type WouldOverwriteLesson {}
 

@@ -396,3 +396,49 @@ test "a run with no blank is refused, unless the lesson has a mistake" with scen
       == ["wasi", "wasi", "-pi"]
   })
 }
+
+test "a drill's key lists only what can still be read" with scenarios {
+  with_tool(() => {
+    source = "quechua: puñu-nku ri-n-pi\ngloss: sleep-3PL go-3-LOC\ntranslation: w\n"
+    page = pictures.read(run_command("--hide gloss --only PL,PL", input: source).stdout)
+    expect page.only(:blank).size == 1 and page.texts(:abbreviation) == ["3", "LOC"]
+  })
+}
+
+test "a drill finds an abbreviation, however its accent was typed" with scenarios {
+  (typed, name) = each(("\u{c9}NF", "E\u{301}NF"), ("E\u{301}NF", "\u{c9}NF"))
+  with_tool(() => {
+    result = run_command("--hide gloss --only {name}", input: house.replace("LOC", typed))
+    expect pictures.read(result.stdout).texts(:gloss) == ["house", "-"]
+  })
+}
+
+test "--only needs --hide, and can't have an empty name" with scenarios {
+  with_tool(() => {
+    source = each(houses, "nonsense")
+    expect refusal_of("--only PL -o pages", source).contains("--only needs --hide")
+    for names in ["", ",", "PL,", "PL,,LOC"] {
+      expect refusal_of("--hide gloss --only={names} -o pages", source).contains("empty")
+    }
+  })
+}
+
+test "a name that no gloss uses as an abbreviation is quoted and refused" with scenarios {
+  (names, quoted) = each(
+    ("PL,LCO", `"LCO"`),
+    ("house", `"house"`),
+    ("pl", `"pl"`),
+    ("ABL,LOC,XYZ,ABL", `"ABL" or "XYZ"`),
+  )
+  with_tool(() => {
+    expect refusal_of("--hide quechua --only {names} --out pages", houses)
+      == "wordparts: no gloss uses {quoted} as an abbreviation\n"
+  })
+}
+
+test "a drill whose parts are linked to no word makes no blank in the translation" with scenarios {
+  with_tool(() => {
+    expect refusal_of("--hide translation --only PL -o pages", house.replace("house", "PL"))
+      .contains("no blanks")
+  })
+}

@@ -28,12 +28,15 @@ pub fn space_sentences(
   // written out so that the claims don't follow a slip in `line_width`.
   spec room = page_width - 112
   claim succeeds == every sentence in source.sentences {
-    spacing.space(practice.exercise(sentence, hiding).view, room) succeeds
+    spacing.space(practice.exercise(sentence, hiding, source.glossary).view, room) succeeds
   }
 
   claim if succeeds {
     result.size == source.sentences.size and every at in 0..result.size {
-      result[at] == spacing.space(practice.exercise(source.sentences[at], hiding).view, room)
+      result[at] == spacing.space(
+        practice.exercise(source.sentences[at], hiding, source.glossary).view,
+        room,
+      )
     }
   }
 
@@ -42,7 +45,7 @@ pub fn space_sentences(
     // Until there's a mistake, each sentence so far has its place in the list.
     invariant if mistakes.is_empty() { spaced.size == at }
 
-    view = practice.exercise(sentence, hiding).view
+    view = practice.exercise(sentence, hiding, source.glossary).view
     spaced.push(spacing.space(view, line_width(page_width))) catch too_wide {
       mistakes.push(too_wide.mistake(sentence))
     }

@@ -1,13 +1,15 @@
 // Decides what a page shows of each sentence, and takes out the answers that blanks stand in for.
 import unicode
+import ./abbreviations { Glossary }
 import ./breaks { Link }
 import ./lesson { Lesson, Sentence }
 import ./links
 
 pub type Tier = quechua | gloss | translation
 
-// With no tiers, nothing is hidden, as on a study page.
-pub data Hiding { tiers: List<Tier> = [] }
+// With no tiers, nothing is hidden, as on a study page. `only` has the abbreviations to drill, in
+// NFC as a Glossary gives them.
+pub data Hiding { tiers: List<Tier> = [], only: List<Text>? = none }
 
 // `before` and `after` are the punctuation and symbols that stay beside it.
 pub data Blank { before: Text, number: Size, after: Text }
@@ -53,17 +55,46 @@ fn show(typed: Str, is_wanted: Bool, edit taken: List<Text>) -> Item {
   :blank(Blank { before: typed[..start], number: taken.size, after: typed[end..] })
 }
 
-fn show_tier(typed: [Text], is_hidden: Bool, edit taken: List<Text>) -> List<Item> {
+fn show_tier(typed: [Text], is_hidden: Bool, picked: [Bool], edit taken: List<Text>) -> List<Item> {
   var items = List<Item>()
-  for text in typed { items.push(show(text, is_hidden, edit taken)) }
+  for at, text in typed { items.push(show(text, is_hidden and picked[at], edit taken)) }
   items
 }
 
-pub fn exercise(sentence: Sentence, hiding: Hiding) -> Exercise {
+// Says of each part and each word whether it's to be a blank, if its tier is hidden.
+data Picked { parts: List<Bool>, words: List<Bool> }
+
+fn pick(sentence: Sentence, only: List<Text>?, glossary: Glossary) -> Picked {
+  names = only else return Picked {
+    parts: sentence.parts.map(_ => true),
+    words: sentence.words.map(_ => true),
+  }
+
+  parts = sentence.parts.map(it => glossary.used_in(it.gloss).any(name => names.has(name)))
+  var words = List.filled(sentence.words.size, false)
+  for link in sentence.links {
+    if parts[link.part] { words[link.word] = true }
+  }
+
+  Picked { parts, words }
+}
+
+pub fn exercise(sentence: Sentence, hiding: Hiding, glossary: Glossary) -> Exercise {
+  picked = pick(sentence, hiding.only, glossary)
   var taken = List<Text>()
-  forms = show_tier(sentence.parts.map(it => it.form), hiding.tiers.has(:quechua), edit taken)
-  glosses = show_tier(sentence.parts.map(it => it.gloss), hiding.tiers.has(:gloss), edit taken)
-  words = show_tier(sentence.words, hiding.tiers.has(:translation), edit taken)
+  forms = show_tier(
+    sentence.parts.map(it => it.form),
+    hiding.tiers.has(:quechua),
+    picked.parts,
+    edit taken,
+  )
+  glosses = show_tier(
+    sentence.parts.map(it => it.gloss),
+    hiding.tiers.has(:gloss),
+    picked.parts,
+    edit taken,
+  )
+  words = show_tier(sentence.words, hiding.tiers.has(:translation), picked.words, edit taken)
   parts = List.filled_by(sentence.parts.size, at => {
     Pair { form: forms[at], gloss: glosses[at], is_suffix: sentence.parts[at].is_suffix }
   })
@@ -74,9 +105,24 @@ pub fn exercise(sentence: Sentence, hiding: Hiding) -> Exercise {
 // Says why a lesson can't be practiced in the way that was asked for.
 pub data Refusal { message: Text }
 
+// A misspelled name would otherwise leave its parts in plain sight.
+fn check_used(names: [Text], source: Lesson) {
+  var used = Set<Text>()
+  for sentence in source.sentences {
+    for it in sentence.parts { used.extend(source.glossary.used_in(it.gloss)) }
+  }
+
+  unused = Set.of(names).difference(used).keys()
+  if not unused.is_empty() {
+    quoted = unused.map(name => "\"{name}\"").join(" or ")
+    fail Refusal { message: "no gloss uses {quoted} as an abbreviation" }
+  }
+}
+
 // Returns the answers of each sentence.
 pub fn answers(source: Lesson, hiding: Hiding) -> List<List<Text>> {
-  found = source.sentences.map(sentence => exercise(sentence, hiding).answers)
+  if hiding.only is some(names) { check_used(names, source) }
+  found = source.sentences.map(sentence => exercise(sentence, hiding, source.glossary).answers)
   if found.all(of_sentence => of_sentence.is_empty()) {
     fail Refusal { message: "nothing would be hidden, so there are no blanks to fill in" }
   }

@@ -1,6 +1,11 @@
 fn exercise_of(quechua: Str, gloss: Str, translation: Str, hiding: Hiding) -> Exercise {
   source = "quechua: {quechua}\ngloss: {gloss}\ntranslation: {translation}"
-  exercise(lesson.read(source).sentences[0], hiding)
+  exercise_in(source, hiding)
+}
+
+fn exercise_in(source: Str, hiding: Hiding) -> Exercise {
+  entered = lesson.read(source)
+  exercise(entered.sentences[0], hiding, entered.glossary)
 }
 
 fn written(items: [Item]) -> Text {
@@ -50,4 +55,30 @@ test "what has only punctuation and symbols isn't hidden, and takes no number" {
   made = exercise_of("ri-∅", "go-?", "he — {emoji} goes", Hiding { tiers: Tier.all })
   expect made.view.tiers() == ["_1 -∅", "_2 -?", "_3 — {emoji} _4"]
   expect made.answers == ["ri", "go", "he", "goes"]
+}
+
+test "a drill hides the picked parts, their whole glosses and the words that they're linked to" {
+  source = """
+    quechua: wasi-n-ku-pi puñu-∅
+    gloss: house-3.POSS-PL-LOC sleep-3PL
+    translation: They sleep in their house.
+    links: wasi > house; n ku > their; pi > in their; puñu > sleep; ∅ > they
+    """
+  made = exercise_in(source, Hiding { tiers: Tier.all, only: ["POSS", "PL"] })
+  expect made.view.tiers()
+    == ["wasi -_1 -_2 -pi puñu -∅", "house -_3 -_4 -LOC sleep -_5", "_6 sleep in _7 house."]
+  expect made.answers == ["n", "ku", "3.POSS", "PL", "3PL", "They", "their"]
+  expect exercise_in(source, Hiding { tiers: [:translation], only: ["LOC"] }).answers
+    == ["in", "their"]
+}
+
+test "a drill reads abbreviations as the key does" {
+  (name, expected) = each(("1", "1.POSS"), ("PL", "1,000PL"), ("dim", "3dim"))
+  source = """
+    abbreviation: dim = diminutive
+    quechua: a b c d e f
+    gloss: 1,000 1.POSS 1,000PL APPL 3dim dimly
+    translation: w
+    """
+  expect exercise_in(source, Hiding { tiers: [:gloss], only: [name] }).answers == [expected]
 }

@@ -1,3 +1,4 @@
+import ./abbreviations { Glossary }
 import ./font { Style }
 
 fn sentence_of(quechua: Str, gloss: Str, translation: Str, links: Str = ";") -> Sentence {
@@ -7,7 +8,7 @@ fn sentence_of(quechua: Str, gloss: Str, translation: Str, links: Str = ";") -> 
 
 // Spaces a sentence as for a study page.
 fn space_typed(sentence: Sentence, line_width: Size) -> Spaced {
-  view = practice.exercise(sentence, practice.Hiding {}).view
+  view = practice.exercise(sentence, practice.Hiding {}, Glossary()).view
   space(view, line_width) catch too_wide { fail too_wide.mistake(sentence) }
 }
 
