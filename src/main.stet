@@ -21,9 +21,13 @@ data Options {
   hide: Tiers?,
   // hide only the parts with these abbreviations, such as LOC,PL, and their glosses and words
   only: Names?,
+  // print the answers to the blanks, and draw nothing
+  answers: Bool,
 }
   where height is none or out is not none, "--height needs --out",
-    only is none or hide is not none, "--only needs --hide"
+    only is none or hide is not none, "--only needs --hide",
+    not answers or hide is not none, "--answers needs --hide",
+    not answers or out is none, "--answers can't be used with --out"
 
 Options is cli.Cli {
   file as "FILE",
@@ -131,6 +135,12 @@ fn run(options: Options) {
   input = io.reader_or_stdin(options.file?.path()).read_all()
   source = lesson.read(lesson.decode(input))
   answers = if options.hide is none { [] } else { practice.answers(source, options.hiding()) }
+  if options.answers {
+    report(options, source.warnings())
+    io.write_stdout(practice.answer_sheet(answers))
+    return
+  }
+
   sentences = pages.space_sentences(source, options.width, options.hiding())
   report(options, source.warnings())
   if options.out is some(folder) {

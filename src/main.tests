@@ -117,6 +117,7 @@ test "--help prints the usage" with scenarios {
     result = run_command("--help")
     expect result.exit_code == 0 and result.stderr == ""
     expect result.stdout.starts_with("usage: wordparts [options] [FILE]\nDraws Quechua sentences")
+    expect ["--hide TIERS", "--only NAMES", "--answers"].all(name => result.stdout.contains(name))
   })
 }
 
@@ -439,6 +440,81 @@ test "a name that no gloss uses as an abbreviation is quoted and refused" with s
 test "a drill whose parts are linked to no word makes no blank in the translation" with scenarios {
   with_tool(() => {
     expect refusal_of("--hide translation --only PL -o pages", house.replace("house", "PL"))
+      .contains("no blanks")
+  })
+}
+
+test "answers are printed without the punctuation around them" with scenarios {
+  source = """
+    quechua: "P'unchaw-pi=chu?" ni-n.
+    gloss: day-LOC=Q say-3
+    translation: "In the daytime?" — she says.
+    """
+  with_tool(() => {
+    expect run_command("--hide translation,quechua --answers", input: source) == CommandResult {
+      stdout: "(1) [1] P'unchaw [2] pi [3] chu [4] ni [5] n [6] In [7] the [8] daytime [9] she [10] says\n",
+    }
+  })
+}
+
+test "only a sentence that has a blank gets a line of answers" with scenarios {
+  source = """
+    quechua: waranqa wasi-kuna
+    gloss: 1,000 house-PL
+    translation: a thousand houses
+
+    quechua: pay puñu-n
+    gloss: 3 sleep-3
+    translation: she sleeps
+
+    quechua: wasi-y-pi puñu-nku
+    gloss: house-1.POSS-LOC sleep-3PL
+    translation: they sleep in my house
+    """
+  with_tool(() => {
+    expect run_command("--hide gloss --only PL,1 --answers", input: source)
+      == CommandResult { stdout: "(1) [1] PL\n(3) [1] 1.POSS [2] 3PL\n" }
+  })
+}
+
+test "a drill's answers include the linked words" with scenarios {
+  source = """
+    quechua: Wasi-n-ku-pi puñu-nku.
+    gloss: house-3.POSS-PL-LOC sleep-3PL
+    translation: They sleep in their house.
+    links: wasi > house; n ku > their; pi > in; puñu > sleep; nku > they
+    """
+  with_tool(() => {
+    expect run_command("--hide quechua,translation --only POSS,PL --answers", input: source)
+      == CommandResult { stdout: "(1) [1] n [2] ku [3] nku [4] They [5] their\n" }
+  })
+}
+
+test "answers come with the usual warnings, whatever the page's width" with scenarios {
+  with_tool(() => {
+    source = "quechua: wasi-pi\ngloss: house-INE\ntranslation: {"W".repeat(60)}\n"
+    expect run_command("--hide gloss --answers --width 300", input: source) == CommandResult {
+      stdout: "(1) [1] house [2] INE\n",
+      stderr: "<stdin>:1: warning: INE isn't defined, so add \"abbreviation: INE = MEANING\"\n",
+    }
+  })
+}
+
+test "a lesson's mistakes come before an unused name" with scenarios {
+  with_tool(() => {
+    source = "quechua: wasi-kuna-pi\ngloss: house-LOC\ntranslation: in the houses\n"
+    expect run_command("--hide gloss --only LCO --answers", input: source) == CommandResult {
+      exit_code: 1,
+      stderr: "<stdin>:2: \"wasi-kuna-pi\" has 3 parts, but its gloss \"house-LOC\" has 2\n",
+    }
+  })
+}
+
+test "--answers is refused without --hide, with --out or with no blank" with scenarios {
+  with_tool(() => {
+    expect refusal_of("--answers", houses).contains("--answers needs --hide")
+    expect refusal_of("--hide gloss --answers -o pages", houses).contains("with --out")
+    expect refusal_of("--hide gloss --answers", "quechua: a\ngloss: ?\ntranslation: w")
       .contains("no blanks")
   })
 }

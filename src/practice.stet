@@ -129,3 +129,16 @@ pub fn answers(source: Lesson, hiding: Hiding) -> List<List<Text>> {
 
   found
 }
+
+// Returns a line such as "(3) [1] 1.POSS [2] 3PL" for each sentence that has a blank.
+pub fn answer_sheet(by_sentence: [List<Text>]) -> Text {
+  var sheet = ""
+  for index, of_sentence in by_sentence {
+    if of_sentence.is_empty() { continue }
+    sheet.add("({index + 1})")
+    for at, answer in of_sentence { sheet.add(" [{at + 1}] {answer}") }
+    sheet.add("\n")
+  }
+
+  sheet
+}

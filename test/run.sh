@@ -14,7 +14,7 @@ test ! -s page.svg
 grep -qF 'bad.txt:2: "wasi-pi" has 2 parts' errors
 
 # Whatever is printed, a full disk gives the same message and exit code. The saved page stays.
-for arguments in 'good.txt' 'good.txt --out pages' '--help'; do
+for arguments in 'good.txt' 'good.txt --out pages' 'good.txt --hide gloss --answers' '--help'; do
   code=0
   "$PROGRAM" $arguments > /dev/full 2> errors || code=$?
   test "$code" = 2
