@@ -1,6 +1,7 @@
 // These tests look at the rows of finished pages.
 import sim
 import ./pictures { Area, Kind, Mark, Picture, Point }
+import ./practice { Hiding }
 import ./samples { Count, Sample, all_cut, any_pages, any_sample, page_of }
 
 fn any_rows(part_count: Count) -> List<Picture> {
@@ -106,7 +107,8 @@ test "a bundle's lines, markers and bars have the color of its parts, on every r
   word_count: Count,
 ) {
   sample = any_sample(part_count, word_count)
-  page = page_of(sample.source(), 300 + Sim.below(500))
+  hiding = each(Hiding {}, samples.any_hiding())
+  page = samples.filled_page_of(sample.source(), 300 + Sim.below(500), hiding)
   cells = page.only(:cell)
 
   // Each part has its own color, and each word has the colors of the parts that it's linked to.

@@ -75,7 +75,8 @@ test "a link is a line if it's whole, and a pair of markers if it's cut" (
   word_count: Count,
 ) {
   sample = any_sample(part_count, word_count)
-  page = page_of(sample.source(), 300 + Sim.below(500))
+  hiding = each(Hiding {}, samples.any_hiding())
+  page = samples.filled_page_of(sample.source(), 300 + Sim.below(500), hiding)
   rows = page.rows()
   entered = Set.of(sample.links.map(link => (sample.forms[link.0], sample.words[link.1])))
   whole = entered.filter(link => {

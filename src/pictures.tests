@@ -94,6 +94,53 @@ pub fn Picture.origin(self, path: Mark) -> Text {
   (word else panic("a bar is over no word")).text
 }
 
+// A blank in a cell stands for a part if there's another line under it, and otherwise for a gloss.
+fn Picture.tier_of(self, blank: Mark) -> Kind {
+  cell = @only(:cell).first_where(it => it.area.holds(blank.area)) else return :translation
+  is_upper = @marks.any(mark => cell.area.holds(mark.area) and mark.start().y > blank.start().y)
+  if is_upper { :form } else { :gloss }
+}
+
+// Words are further apart than this.
+fn are_joined(left: Mark, right: Mark) -> Bool {
+  left.start().y == right.start().y and 0.0 <= right.area.left - left.area.right < 4.0
+}
+
+// Writes each answer in the blank with its number, such as "[2]". The blank, its number and the
+// punctuation beside them become one text.
+pub fn Picture.filled_in(self, answers: Map<Text, Text>) -> Picture {
+  var marks = List<Mark>(), at = 0
+  while at < @marks.size {
+    mark = @marks[at]
+    at += 1
+    if mark.kind != :blank {
+      marks.push(mark)
+      continue
+    }
+
+    (kind, label) = (@tier_of(mark), @marks[at])
+    at += 1
+    var text = answers.get(label.text) else panic("there's no answer {label.text}")
+    var area = Area { ..mark.area, right: label.area.right }
+    if marks.last() is some(before) and before.kind == kind and are_joined(before, mark) {
+      text = before.text + text
+      area.left = before.area.left
+      marks.truncate(marks.size - 1)
+    }
+
+    if @marks.get(at) is some(after) and after.kind == kind and are_joined(label, after) {
+      text += after.text
+      area.right = after.area.right
+      at += 1
+    }
+
+    anchor = Point { x: area.center().x.floor(), y: mark.start().y }
+    marks.push(Mark { ..mark, kind, area, points: [anchor], text })
+  }
+
+  Picture { ..self, marks }
+}
+
 fn find_attribute(tag: Str, name: Str) -> Str? {
   (_, after) = tag.cut_text(" {name}='")
   (try after).cut('\'').0

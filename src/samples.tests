@@ -102,3 +102,14 @@ pub fn pages_of(source: Str, paper: Paper, hiding: Hiding = Hiding {}) -> List<P
 pub fn page_of(source: Str, width: Pixels, hiding: Hiding = Hiding {}) -> Picture {
   pages_of(source, Paper { width, height: none }, hiding)[0]
 }
+
+// Returns the page of a lesson that has one sentence, with its printed answers written in.
+pub fn filled_page_of(source: Str, width: Pixels, hiding: Hiding) -> Picture {
+  page = page_of(source, width, hiding)
+  if hiding.tiers.is_empty() { return page }
+  printed = practice.answer_sheet(practice.answers(lesson.read(source), hiding)).words().list()
+  var answers = Map<Text, Text>()
+  for at in 1..printed.size by 2 { answers[printed[at]] = printed[at + 1] }
+  expect page.texts(:blank_number).sorted() == answers.keys().sorted()
+  page.filled_in(answers)
+}

@@ -41,3 +41,22 @@ for page in sorted(pathlib.Path("pages").iterdir()):
             shown[text.get("class")].append(text.text)
 
 assert shown == entered
+
+# Each answer is printed, and has a blank with its number. Only punctuation is left of the text.
+hide = [os.environ["PROGRAM"], "--hide", "quechua,gloss,translation"]
+subprocess.run(hide + ["--out", "pages"], input=lesson.encode(), check=True)
+printed = subprocess.run(hide + ["--answers"], input=lesson.encode(), check=True, capture_output=True)
+sheet = [line.split(" ") for line in printed.stdout.decode().splitlines()]
+assert [line[0] for line in sheet] == [f"({number})" for number in range(1, 502)]
+cores = [text.strip('-=<>"]') for tier in entered.values() for text in tier]
+assert sorted(answer for line in sheet for answer in line[2::2]) == sorted(filter(None, cores))
+
+numbers = []
+for page in pathlib.Path("pages").glob("practice-*.svg"):
+    for text in ElementTree.parse(page).getroot().iter("{http://www.w3.org/2000/svg}text"):
+        if text.get("class") == "blank_number":
+            numbers.append(text.text)
+        elif text.get("class") in shown:
+            assert not any(c.isalnum() for c in text.text), page
+
+assert sorted(numbers) == sorted(number for line in sheet for number in line[1::2])
