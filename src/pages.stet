@@ -223,3 +223,19 @@ pub fn draw(source: Lesson, sentences: [Spaced], paper: Paper) -> List<Text> {
 
   files
 }
+
+// The pages depend on nothing of a sentence but its view, so they can't give an answer away.
+pub proof fn gives_nothing_away(one: Lesson, other: Lesson, hiding: Hiding, paper: Paper) {
+  require one.title == other.title and identical(one.glossary, other.glossary)
+  require one.sentences.size == other.sentences.size
+  require every at in 0..one.sentences.size {
+    practice.exercise(one.sentences[at], hiding, one.glossary).view
+      == practice.exercise(other.sentences[at], hiding, other.glossary).view
+  }
+
+  claim if space_sentences(one, paper.width, hiding) returns these {
+    if space_sentences(other, paper.width, hiding) returns those {
+      draw(one, these, paper) == draw(other, those, paper)
+    }
+  }
+}
