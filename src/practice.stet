@@ -88,11 +88,7 @@ fn show_tier(typed: [Text], is_hidden: Bool, picked: [Bool], edit taken: List<Te
   claim numbers(result) == range_list((old taken).size + 1, taken.size + 1)
 
   var items = List<Item>()
-  for at, text in typed {
-    invariant numbers(items) == range_list((old taken).size + 1, taken.size + 1)
-
-    items.push(show(text, is_hidden and picked[at], edit taken))
-  }
+  for at, text in typed { items.push(show(text, is_hidden and picked[at], edit taken)) }
 
   items
 }
