@@ -3,7 +3,8 @@
 `wordparts` makes SVG study pages from Quechua sentences. It sets each word part above its gloss,
 and draws colored links from the parts to the words of a free translation. A long sentence is broken
 into the fewest lines that hold both languages, at the places that cut the fewest links. A cut link
-gets the same letter at both ends, and each page has a key to its abbreviations.
+gets the same letter at both ends, and each page has a key to its abbreviations. The same lesson
+can give practice pages, with blanks to fill in, and their answers.
 
 ## Running it
 
@@ -52,6 +53,33 @@ A4, a lesson of 5,000 ordinary sentences takes about 8 seconds, and one sentence
 1,000 words about 3. That sentence takes a minute at `--width 4000`, and over five at the greatest
 width.
 
+## Practicing
+
+    tmp/wordparts examples/lesson.txt --hide gloss --out tmp/pages
+    tmp/wordparts examples/lesson.txt --hide quechua,translation --only LOC,PL > tmp/drill.svg
+    tmp/wordparts examples/lesson.txt --hide quechua,translation --only LOC,PL --answers
+
+- `--hide` takes any of `quechua`, `gloss` and `translation`, with commas between them. Each part,
+  gloss or word of those tiers becomes a blank, which is a ruled line of 96 pixels with a number.
+  Punctuation and symbols at either end stay beside the blank, and what has nothing else, such as a
+  dash, isn't hidden. Numbers start at 1 in each sentence, and run through its parts, then its
+  glosses, then its translation.
+- `--only` picks the parts whose gloss uses any of the abbreviations that you list, as the key reads
+  them. So `PL` picks `3PL`, and `1` picks `1.POSS` but not `1,000`. In the hidden tiers, only those
+  parts, their whole glosses and the words linked to them become blanks.
+- `--answers` draws nothing, and prints a line such as `(3) [1] 1.POSS [2] 3PL` for each sentence that
+  has a blank. Give it the same `--hide` and `--only` as the pages.
+
+Lines are broken afresh for what's shown, and a key lists only the abbreviations that can still be
+read. With `--out`, the pages are saved as practice-001.svg and so on, and the summary counts the
+blanks. They can share a folder with study pages.
+
+These are refused, with exit code 2:
+- an empty or unknown name in `--hide`, or an empty one in `--only`
+- `--only` or `--answers` without `--hide`, or `--answers` with `--out`
+- once the lesson has been read without mistakes, a name in `--only` that no gloss uses as an
+  abbreviation, or a run that would make no blank.
+
 ## What's proved, and what's tested
 
 The proofs cover every run that finishes. They begin at a sentence's lines of text, and end where
@@ -65,13 +93,20 @@ Proved:
   spaces is left to Stet's library.
 - **Mistakes.** A lesson in which a mistake was found is never drawn, and the reader never refuses
   one without listing a mistake. The messages and their line numbers are only tested.
+- **Blanks.** Writing each answer in the blank with its number gives back the sentence's parts,
+  glosses and words. The numbers count up from 1 through the three tiers, with one answer for each.
+  Just what `--hide` and `--only` ask for becomes a blank, if an answer is found in it. Finding an
+  answer's ends and a gloss's abbreviations is only tested.
+- **No answer is given away.** Take two lessons with the same title and definitions, whose sentences
+  have the same links in the same order, and show the same texts and the same blanks with the same
+  punctuation. Their pages are the same, byte for byte. This proof covers the drawing too.
 - **Breaks.** A line has the width of the page that was asked for, less 112 pixels. The chosen lines
   all fit in that. No breaks that keep both languages in order take fewer lines, and none with as
   many lines cut fewer links. A sentence is refused as too wide only if one part or word is wider
   than a line. All this takes the measured widths, with their padding and gaps, as given.
-- **Rows.** They hold every part, with its gloss, and every word, once each and in order. Each has
-  at least the room that its text was measured at, and from left to right none overlaps its
-  neighbor or passes the margin.
+- **Rows.** They hold every part, with its gloss, and every word, or the blank that stands for it,
+  once each and in order. Each has at least the room that it was measured at, and from left to right
+  none overlaps its neighbor or passes the margin.
 - **Links.** A name that's copied exactly from the sentence never finds another part or word. Each
   link that was read joins a part and a word of its own sentence, and none counts twice. The bundles
   stand for exactly those links. An end of a bundle is picked for a marker exactly when one of its
@@ -85,14 +120,18 @@ Only tested:
 - The rest of looking up names: that a good one is accepted, and what its number, capitals, hyphens
   and punctuation do.
 - The warnings: which words and abbreviations get one, and in what order.
+- Reading `--hide` and `--only`, the refusals, and how the answers are printed.
+- That the order in which links were typed makes no difference to a practice page.
 - Measuring text. The widths of ASCII are compared with Liberation Sans's, and others are estimates.
 - How ties between breaks are settled, against a search of all possible breaks.
-- All of the drawing. Tests read generated pages back, with the place and color of every mark, and
-  check that:
+- All of the drawing. Tests read generated study and practice pages back, with the place and color
+  of every mark, and check that:
   - each row is drawn in its place
   - each part is above its gloss, and the tiers are clear of each other from top to bottom
   - no text or marker is printed over another, and only the numbering is outside the margins
   - the lines and markers show exactly the links that were entered
+  - a blank is 96 pixels long, with 24 clear above it and its number beside it
+  - with the printed answers written in, a practice page reads as the sentence that was typed
   - each bundle has one color, a part with no link is gray, and every text has enough contrast
 - The key: which abbreviations it lists, in what order and columns, and beside which meanings.
 - Where pages end, against a plain model, and their numbering, and saving them.
