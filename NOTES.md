@@ -1,7 +1,9 @@
 # Notes
 
 ## Open questions about the spec
-None.
+- What should `--spelling` show of a sentence that has a blank in its Quechua? Spelled out, it would
+  give the answer away, against rule 7. So for now that sentence gets no spelling, and no warning.
+  Every other sentence is spelled, on practice pages too. It could instead be spelled with gaps.
 
 ## Rules that must always hold
 1. Every word part stands directly above its own gloss.
@@ -17,6 +19,9 @@ None.
 7. A practice page never gives an answer away. Two lessons that differ only in what's under the same
    blanks, with the same links, give the same pages, byte for byte.
 8. Writing each printed answer in the blank with its number gives back my sentence exactly.
+9. What's spelled out is my own Quechua, in my order, and is never printed over anything else or
+   past the margin.
+10. With or without `--spelling`, each sentence has the same lines, breaks, links and markers.
 
 On a practice page, rules 1 to 5 hold with each blank standing in for its answer.
 
@@ -55,7 +60,10 @@ On a practice page, rules 1 to 5 hold with each blank standing in for its answer
   It has at most one column for each 200 pixels of a line, or just one if a line is shorter.
 - A title never has a page to itself, so the first sentence begins under it, even if that splits it.
 - A sentence after the first starts a new page if that keeps it whole. A page that's too short for
-  one line and its key, with any title, is made taller.
+  one line and its key, with any title and spelling, is made taller.
+- A spelling is never parted from its sentence's first line or split between pages, so a very long
+  one makes its page taller. It counts as part of the sentence when that's kept whole.
+- A spelling loses only the joining marks, so the zero suffix in `ri-∅` is spelled `ri∅`.
 - Saving replaces pages of the same name, one at a time. Higher-numbered pages from an earlier run
   are left alone, with a warning if they're of the same kind, study or practice.
 - Saving isn't all or nothing. A run that's stopped leaves whole pages, some new and some old, and
