@@ -1,0 +1,51 @@
+import sim
+import ./lesson
+import ./practice { Hiding }
+import ./samples { Count }
+
+fn spelling_of(quechua: Str, gloss: Str, hiding: Hiding = Hiding {}) -> Text? {
+  entered = lesson.read("quechua: {quechua}\ngloss: {gloss}\ntranslation: w")
+  spell(practice.exercise(entered.sentences[0], hiding, entered.glossary).view.parts)
+}
+
+test "joining marks are taken out, and capitals and all other punctuation stay" {
+  (typed, spelled) = each(
+    (`"Wasi-kuna-pi=chu?" ni-n.`, `"Wasikunapichu?" nin.`),
+    ("wasi\u{2010}kuna\u{2011}pi", "wasikunapi"),
+    ("P'unchaw-pi t’anta-ta chʼaki-n", "P'unchawpi t’antata chʼakin"),
+    ("— Lima–Qusqu-ta \u{2212}1\u{2012}2", "— Lima–Qusquta \u{2212}1\u{2012}2"),
+    ("ri-∅ (=m) n\u{303}an-ñi", "ri∅ (m) n\u{303}anñi"),
+    ("a  b\tc\u{a0}d \u{3000} e", "a b c d e"),
+  )
+  expect spelling_of(typed, typed) == spelled
+}
+
+test "any line is spelled as its words without their marks" (word_count: Count) {
+  var typed = "", words = List<Text>()
+  for _ in 0..word_count {
+    pieces = List.filled_by(1 + Sim.below(4), _ => sim.one_of(["a", "Ñan", "t'a", "–", "¿家?"]))
+    typed += sim.one_of([" ", "  ", "\t", "\u{a0}"])
+    for at, piece in pieces {
+      if at > 0 { typed += sim.one_of(["-", "=", "\u{2010}", "\u{2011}"]) }
+      typed += piece
+    }
+
+    words.push(pieces.join(""))
+  }
+
+  expect spelling_of(typed, typed) == words.join(" ")
+}
+
+test "a sentence isn't spelled if it has a blank in its Quechua" {
+  only: List<Text>? = each(none, ["PL"], ["3"])
+  expect spelling_of("wasi-kuna ka-n", "house-PL be-3", Hiding { tiers: [:quechua], only }) is none
+}
+
+test "a sentence is still spelled if all of its Quechua can be read" {
+  hiding = each(
+    Hiding { tiers: [:gloss, :translation] },
+    Hiding { tiers: [:quechua], only: ["LOC"] },
+    Hiding { tiers: [:quechua, :gloss], only: ["3"] },  // A zero suffix is never hidden.
+  )
+  expect spelling_of("wasi-kuna ka-∅", "house-PL be-3", hiding) == "wasikuna ka∅"
+}
