@@ -6,6 +6,7 @@ pub const family = "Helvetica, Arial, 'Liberation Sans', sans-serif"
 
 pub table Style | pixels: Int | is_bold: Bool {
   title         | 24          | true
+  spelling      | 16          | false
   form          | 17          | true
   gloss         | 12          | false
   translation   | 16          | false

@@ -17,6 +17,8 @@ data Options {
   out: cli.File?,            // save the pages in this folder, instead of printing one long page
   width: Pixels = a4_width,  // the width of a page
   height: Pixels?,           // the height of a saved page, which is A4's if it's left out
+  // write each sentence out whole above its first line, unless its Quechua has a blank
+  spelling: Bool,
   // make a practice page, with blanks for any of quechua,gloss,translation
   hide: Tiers?,
   // hide only the parts with these abbreviations, such as LOC,PL, and their glosses and words
@@ -120,9 +122,10 @@ fn summary(source: lesson.Lesson, sentences: [Spaced], page_count: Int, blank_co
 }
 
 fn run(options: Options) {
-  // What's drawn is the lesson that was read, with the blanks and the width that were asked for.
-  claim before pages.draw(source, sentences, paper) {
+  // What's drawn is the lesson that was read, with the blanks, width and spelling of the options.
+  claim before pages.draw(source, sentences, paper, with_spelling) {
     paper.width == options.width
+      and with_spelling == options.spelling
       and (any lesson.read(_) returned entered { identical(entered, source) })
       and any pages.space_sentences(spaced_source, width, hiding) returned spaced {
         identical(spaced_source, source)
@@ -145,13 +148,14 @@ fn run(options: Options) {
   report(options, source.warnings())
   if options.out is some(folder) {
     paper = Paper { width: options.width, height: options.height else a4_height }
-    files = pages.draw(source, sentences, paper)
+    files = pages.draw(source, sentences, paper, options.spelling)
     kind: PageKind = if options.hide is none { :study } else { :practice }
     save_pages(files, kind, folder.path(), options.file)
     blank_count = answers.sum(of_sentence => of_sentence.size)
     io.write_stdout("{summary(source, sentences, files.size, blank_count)}\n")
   } else {
-    io.write_stdout(pages.draw(source, sentences, Paper { width: options.width, height: none })[0])
+    paper = Paper { width: options.width, height: none }
+    io.write_stdout(pages.draw(source, sentences, paper, options.spelling)[0])
   }
 }
 

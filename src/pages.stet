@@ -2,10 +2,12 @@
 import markup
 import ./abbreviations { Glossary }
 import ./drawing
+import ./font { Style }
 import ./key
 import ./lesson { Lesson, Mistake, Mistakes }
 import ./practice { Hiding }
 import ./spacing { Spaced }
+import ./spelling
 import ./svg { Block, Pen }
 import ./ties
 
@@ -14,6 +16,7 @@ pub type Pixels = Int where 300 <= it <= 10_000
 
 const margin = 40
 const gutter = 32  // Sentence numbers hang here, to the left of the rows.
+const gap_below_spelling = 10
 const gap_between_rows = 26
 const gap_between_sentences = 40
 
@@ -58,8 +61,10 @@ pub fn space_sentences(
 // With no height, there's one page, which is as tall as it has to be.
 pub data Paper { width: Pixels, height: Pixels? }
 
-// A drawn row, and what the foot of its page has to explain.
+// A drawn row, and what the foot of its page has to explain. A sentence's spelling is in the strip
+// of its first row, so that the two can't be parted.
 data Strip {
+  spelling: Block?,
   block: Block,
   sentence_number: Int,
   row_index: Int,
@@ -71,7 +76,19 @@ fn Strip.begins_sentence(self) -> Bool { @row_index == 0 }
 
 data Page { title: Block = Block { height: 0 }, strips: List<Strip> = [] }
 
-fn strips_of(sentence: Spaced, sentence_number: Int, glossary: Glossary) -> List<Strip> {
+fn spelling_block(sentence: Spaced, width: Pixels) -> Block? {
+  text = try spelling.spell(sentence.rows.flat_map(row => row.cells.map(cell => cell.part)))
+  var block = svg.paragraph(text, :spelling, 0, line_width(width))
+  block.height += gap_below_spelling
+  block
+}
+
+fn strips_of(
+  sentence: Spaced,
+  sentence_number: Int,
+  spelled: Block?,
+  glossary: Glossary,
+) -> List<Strip> {
   claim result.size == sentence.rows.size
   claim every at in 0..result.size {
     result[at].sentence_number == sentence_number and result[at].row_index == at
@@ -81,6 +98,7 @@ fn strips_of(sentence: Spaced, sentence_number: Int, glossary: Glossary) -> List
   for index, row_ties in ties.by_row(sentence) {
     row = sentence.rows[index]
     strips.push(Strip {
+      spelling: if index == 0 { spelled } else { none },
       block: drawing.draw_row(row, row_ties),
       sentence_number,
       row_index: index,
@@ -111,10 +129,12 @@ fn Page.body(self, width: Pixels) -> Block {
     }
 
     if index == 0 or strip.begins_sentence() {
-      body.shapes.push(gutter_note("({strip.sentence_number})", body.height + 19))
+      baseline = if strip.spelling is none { 19 } else { Style.spelling.pixels }
+      body.shapes.push(gutter_note("({strip.sentence_number})", body.height + baseline))
       if not strip.begins_sentence() { body.shapes.push(gutter_note("cont.", body.height + 36)) }
     }
 
+    if strip.spelling is some(spelled) { body.append(spelled) }
     body.append(strip.block)
   }
 
@@ -158,7 +178,12 @@ spec fn places(sentences: [Spaced]) -> [(Int, Int)] {
 spec fn all_strips(pages: [Page]) -> [Strip] { pages.flat_map(page => page.strips) }
 
 // A sentence begins a new page if that keeps it whole. Every page gets at least one row.
-fn fill_pages(source: Lesson, sentences: [Spaced], paper: Paper) -> List<Page> {
+fn fill_pages(
+  source: Lesson,
+  sentences: [Spaced],
+  paper: Paper,
+  with_spelling: Bool,
+) -> List<Page> {
   // Every row is on one page, in order.
   claim all_strips(result).map(strip => (strip.sentence_number, strip.row_index))
     == places(sentences)
@@ -172,7 +197,8 @@ fn fill_pages(source: Lesson, sentences: [Spaced], paper: Paper) -> List<Page> {
     ) == places(sentences[..index])
     invariant if paper.height is none { pages.size == 0 }
 
-    strips = strips_of(sentence, index + 1, source.glossary)
+    spelled = if with_spelling { spelling_block(sentence, paper.width) } else { none }
+    strips = strips_of(sentence, index + 1, spelled, source.glossary)
     var stays_whole = page.has_room(strips, paper, source.glossary)
     if not stays_whole
         and not page.strips.is_empty()
@@ -201,11 +227,16 @@ fn fill_pages(source: Lesson, sentences: [Spaced], paper: Paper) -> List<Page> {
 }
 
 // Returns the SVG of each page. A page that's too short for one row and its key is made taller.
-pub fn draw(source: Lesson, sentences: [Spaced], paper: Paper) -> List<Text> {
+pub fn draw(
+  source: Lesson,
+  sentences: [Spaced],
+  paper: Paper,
+  with_spelling: Bool = false,
+) -> List<Text> {
   // The command prints only the first page, so there mustn't be another.
   claim if paper.height is none { result.size == 1 }
 
-  pages = fill_pages(source, sentences, paper)
+  pages = fill_pages(source, sentences, paper, with_spelling)
   var files = List<Text>()
   for index, page in pages {
     var sheet = page.body(paper.width)
@@ -225,7 +256,13 @@ pub fn draw(source: Lesson, sentences: [Spaced], paper: Paper) -> List<Text> {
 }
 
 // The pages depend on nothing of a sentence but its view, so they can't give an answer away.
-pub proof fn gives_nothing_away(one: Lesson, other: Lesson, hiding: Hiding, paper: Paper) {
+pub proof fn gives_nothing_away(
+  one: Lesson,
+  other: Lesson,
+  hiding: Hiding,
+  paper: Paper,
+  with_spelling: Bool,
+) {
   require one.title == other.title and identical(one.glossary, other.glossary)
   require one.sentences.size == other.sentences.size
   require every at in 0..one.sentences.size {
@@ -235,7 +272,7 @@ pub proof fn gives_nothing_away(one: Lesson, other: Lesson, hiding: Hiding, pape
 
   claim if space_sentences(one, paper.width, hiding) returns these {
     if space_sentences(other, paper.width, hiding) returns those {
-      draw(one, these, paper) == draw(other, those, paper)
+      draw(one, these, paper, with_spelling) == draw(other, those, paper, with_spelling)
     }
   }
 }

@@ -22,6 +22,7 @@ pub fn Area.holds(self, inner: Area) -> Bool {
 pub type Kind =
   // texts
   | title
+  | spelling
   | form
   | gloss
   | translation
@@ -172,6 +173,15 @@ fn class_of(tag: Str) -> Kind {
   Kind.from_name(attribute(tag, "class")) else panic("an unknown class in {tag}")
 }
 
+fn unescaped(text: Str) -> Text {
+  text
+    .replace("&quot;", `"`)
+    .replace("&#39;", "'")
+    .replace("&lt;", "<")
+    .replace("&gt;", ">")
+    .replace("&amp;", "&")
+}
+
 fn Context.read_text(self, tag: Str, text: Str) -> Mark {
   anchor = @at(measure(tag, "x"), measure(tag, "y"))
   width = measure(tag, "textLength")
@@ -253,7 +263,7 @@ pub fn read(svg: Str) -> Picture {
       "svg" | "/svg" | "/text" => {}
       "g" => contexts.push(context.enter(tag, index))
       "/g" => contexts.truncate(contexts.size - 1)
-      "text" => picture.marks.push(context.read_text(tag, content else ""))
+      "text" => picture.marks.push(context.read_text(tag, unescaped(content else "")))
       "rect" if picture.marks.is_empty() and attribute(tag, "width") == "100%" => {
         expect attribute(tag, "fill") == "white"
       }
