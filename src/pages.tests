@@ -193,27 +193,39 @@ fn even_sentence(number: Int, rows: Int) -> Text {
   "quechua: {items}\ngloss: {"s{number} ".repeat(rows)}\ntranslation: {items}\n"
 }
 
-// Returns the height of a page, given the number of the sentence that each of its rows is from.
-fn plain_height(rows: [Int]) -> Int {
-  var height = 80 + 74 * rows.size
+// `number` is that of the row's sentence, and `spelled_lines` go above the row.
+data PlainRow { number: Int, spelled_lines: Int = 0 }
+
+fn PlainRow.height(self) -> Int {
+  if @spelled_lines == 0 { 74 } else { 21 * @spelled_lines + 10 + 74 }
+}
+
+fn plain_height(rows: [PlainRow]) -> Int {
+  var height = 80 + rows.sum(row => row.height())
   for index in 1..rows.size {
-    height += if rows[index] == rows[index - 1] { 26 } else { 40 }
+    height += if rows[index].number == rows[index - 1].number { 26 } else { 40 }
   }
 
   height
 }
 
 // Deals out sentences with the given numbers of rows. A title takes `title_height` of the first
-// page.
-fn plain_pages(row_counts: [Int], title_height: Int, height: Int) -> List<List<Int>> {
-  var done = List<List<Int>>(), page = List<Int>()
+// page. A spelling has a line for each of its sentence's rows.
+fn plain_pages(
+  row_counts: [Int],
+  title_height: Int,
+  height: Int,
+  with_spelling: Bool,
+) -> List<List<PlainRow>> {
+  var done = List<List<PlainRow>>(), page = List<PlainRow>()
   for index, count in row_counts {
-    whole = List.filled(count, index + 1)
+    var whole = List.filled(count, PlainRow { number: index + 1 })
+    if with_spelling { whole[0].spelled_lines = count }
     for row in 0..count {
-      wanted: List<Int> = if row == 0 and plain_height(whole) <= height {
+      wanted: List<PlainRow> = if row == 0 and plain_height(whole) <= height {
         whole
       } else {
-        [index + 1]
+        [whole[row]]
       }
 
       room = if done.is_empty() { height - title_height } else { height }
@@ -221,7 +233,7 @@ fn plain_pages(row_counts: [Int], title_height: Int, height: Int) -> List<List<I
         done.push(replace(edit page, []))
       }
 
-      page.push(index + 1)
+      page.push(whole[row])
     }
   }
 
@@ -234,31 +246,45 @@ test "pages are filled and numbered as a plain model says" (has_title: Bool, cou
   for index, rows in row_counts { source += even_sentence(index + 1, rows) }
 
   // Some of these heights are filled exactly, and others are one pixel short.
-  height = sim.one_of([353, 354, 368, 411, 412, 453, 454, 300 + Sim.below(600)])
-  sheets = pages_of(source, Paper { width: 300, height })
-  expected = plain_pages(row_counts, if has_title { 58 } else { 0 }, height)
+  with_spelling = each(false, true)
+  height = if with_spelling {
+    sim.one_of([305, 306, 326, 327, 329, 330, 426, 427, 450, 451, 300 + Sim.below(600)])
+  } else {
+    sim.one_of([353, 354, 368, 411, 412, 453, 454, 300 + Sim.below(600)])
+  }
+
+  sheets = pages_of(source, Paper { width: 300, height }, with_spelling: with_spelling)
+  title_height = if has_title { 58 } else { 0 }
+  expected = plain_pages(row_counts, title_height, height, with_spelling)
   expect sheets.map(page => page.texts(:gloss))
-    == expected.map(rows => rows.map(number => "s{number}"))
+    == expected.map(rows => rows.map(row => "s{row.number}"))
   for index, page in sheets {
-    rows = expected[index]
+    rows = expected[index].map(row => row.number)
     var notes = List<Text>()
     for at, number in rows {
       if at > 0 and rows[at - 1] == number { continue }
       notes.push("({number})")
-      if at == 0 and index > 0 and expected[index - 1].last() == number { notes.push("cont.") }
+      if at == 0 and index > 0 and expected[index - 1].last()?.number == number {
+        notes.push("cont.")
+      }
     }
 
     if sheets.size > 1 { notes.push("Page {index + 1} of {sheets.size}") }
     expect page.texts(:note) == notes
     expect page.only(:rule).size == Set.of(rows).size - 1
     expect page.texts(:title).size == Int(has_title and index == 0)
-    expect page.height == F64(height)
+    expect page.only(:spelling).size == expected[index].sum(row => row.spelled_lines)
+
+    // Only a title and a spelling together can make one of these pages taller.
+    needed = plain_height(expected[index][..1]) + if index == 0 { title_height } else { 0 }
+    expect page.height == F64(if with_spelling { max(height, needed) } else { height })
   }
 }
 
 test "only a page with a single row is ever made taller" (counts: [Count; 3]) {
   height = 300 + Sim.below(400)
-  for page in pages_of(any_lesson(counts), Paper { width: 300 + Sim.below(500), height }) {
+  paper = Paper { width: 300 + Sim.below(500), height }
+  for page in pages_of(any_lesson(counts), paper, with_spelling: each(false, true)) {
     expect page.height == F64(height) or (page.height > F64(height) and page.rows().size == 1)
   }
 }
@@ -269,8 +295,10 @@ test "the pages are the same, byte for byte, whichever hyphens join the parts" (
   source = any_lesson(counts)
   paper = Paper { width: 300 + Sim.below(900), height: 300 + Sim.below(900) }
   (plain, pasted) = (lesson.read(source), lesson.read(samples.with_any_hyphens(source)))
-  expect draw(pasted, space_sentences(pasted, paper.width), paper)
-    == draw(plain, space_sentences(plain, paper.width), paper)
+  for with_spelling in [false, true] {
+    expect draw(pasted, space_sentences(pasted, paper.width), paper, with_spelling)
+      == draw(plain, space_sentences(plain, paper.width), paper, with_spelling)
+  }
 }
 
 test "a long title is wrapped, and none of it is lost" {
@@ -372,6 +400,82 @@ test "all but the numbering is inside the margins, and that's on the page" (coun
       mark => not (if is_numbering(mark) { paper } else { inside }).holds(mark.area)
     ) == []
   }
+}
+
+// Returns the lines of spelling between the top of a row and whatever row is above it.
+fn spelling_above(page: Picture, row: Picture) -> List<Mark> {
+  above = page.rows().map(other => other.bottom()).filter(bottom => bottom <= row.top())
+  page.only(:spelling)
+    .filter(line => (above.last() else 0.0) < line.area.top and line.area.bottom < row.top())
+}
+
+test "a spelling fills its lines from the left, above its first row and beside its number" (
+  counts: [Count; 3],
+) {
+  entered = counts.map(count => any_sample(count, 1 + Sim.below(12)))
+  paper = Paper { width: 300 + Sim.below(500), height: 300 + Sim.below(900) }
+  room = F64(paper.width - 112)
+  source = entered.map(sample => sample.source()).join("")
+  var number = 0
+  for page in pages_of(source, paper, with_spelling: true) {
+    var line_count = 0
+    for row in page.rows() {
+      lines = spelling_above(page, row)
+      if lines.is_empty() { continue }
+      sample = entered[number]
+      number += 1
+      line_count += lines.size
+      expect lines.map(line => line.text).join(" ")
+        == sample.forms.join(" ").replace(" -", "").replace(" =", "")
+      expect row.texts(:form) == sample.forms[..row.only(:form).size]
+      expect page.only(:note)
+        .any(note => note.text == "({number})" and note.start().y == lines[0].start().y)
+      for at, line in lines {
+        expect line.area.left == 72.0
+        expect (line.area.right - 72.0 - min(Style.translation.exact_width(line.text), room)).abs()
+          < 0.06
+        expect not line.text.has(' ') or Style.translation.exact_width(line.text) <= room
+        if lines.get(at + 1) is some(next) {
+          // Wrapping adds up floats, so a word that would end just on the margin may go either way.
+          expect Style.translation.exact_width("{line.text} {next.text.cut(' ').0}") >= room
+        }
+      }
+    }
+
+    expect page.only(:spelling).size == line_count
+  }
+
+  expect number == 3
+}
+
+test "a spelling that's taller than a page stays whole, with its first row" {
+  source = tall_sentence(["a"]) + even_sentence(2, 20)
+  sheets = pages_of(source, Paper { width: 300, height: 300 }, with_spelling: true)
+  expect sheets[..3].map(page => (page.only(:spelling).size, page.rows().size, page.height))
+    == [(1, 1, 300.0), (20, 1, 584.0), (0, 2, 300.0)]
+}
+
+// Returns the marks of each row, with their heights measured from the row's first mark.
+fn rows_alone(sheets: [Picture]) -> List<List<(Kind, Text, Text, List<(F64, F64)>)>> {
+  sheets.flat_map(page => page.rows()).map(row => {
+    top = row.marks[0].start().y
+    row.marks.map(
+      mark => (mark.kind, mark.text, mark.color, mark.points.map(at => (at.x, at.y - top)))
+    )
+  })
+}
+
+test "with or without spelling, the rows, links and markers are the same" (counts: [Count; 3]) {
+  (source, hiding) = (any_lesson(counts), samples.any_hiding_or_none())
+  paper = Paper { width: 300 + Sim.below(900), height: 300 + Sim.below(900) }
+  expect rows_alone(pages_of(source, paper, hiding, with_spelling: true))
+    == rows_alone(pages_of(source, paper, hiding))
+}
+
+test "a spelling adds nothing to the key" {
+  source = "quechua: PL-LOC\ngloss: a-ACC\ntranslation: w"
+  page = pages_of(source, Paper { width: 794, height: none }, with_spelling: true)[0]
+  expect page.texts(:spelling) == ["PLLOC"] and page.texts(:abbreviation) == ["ACC"]
 }
 
 const example: [u8] = embed "../examples/lesson.txt"

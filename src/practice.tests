@@ -167,9 +167,9 @@ test "the answers are the model's, and written in their blanks they give back th
   }
 }
 
-fn Drill.files(self, paper: Paper) -> List<Text> {
+fn Drill.files(self, paper: Paper, with_spelling: Bool) -> List<Text> {
   entered = lesson.read("title: Wasi\n" + @sample().source().repeat(2))
-  pages.draw(entered, pages.space_sentences(entered, paper.width, @hiding), paper)
+  pages.draw(entered, pages.space_sentences(entered, paper.width, @hiding), paper, with_spelling)
 }
 
 test "other answers under the same blanks give the same pages, byte for byte" (
@@ -187,5 +187,7 @@ test "other answers under the same blanks give the same pages, byte for byte" (
   }
 
   paper = Paper { width: 300 + Sim.below(900), height: 300 + Sim.below(900) }
-  expect other.files(paper) == drill.files(paper)
+  for with_spelling in [false, true] {
+    expect other.files(paper, with_spelling) == drill.files(paper, with_spelling)
+  }
 }

@@ -86,16 +86,28 @@ pub fn any_hiding() -> Hiding {
   Hiding { tiers: List.filled_by(1 + Sim.below(4), _ => sim.one_of(Tier.all)) }
 }
 
-// Returns a lesson's saved pages, or its one printed page, and then the same with blanks.
+pub fn any_hiding_or_none() -> Hiding {
+  if Sim.below(2) == 0 { Hiding {} } else { any_hiding() }
+}
+
+// Returns a lesson's saved pages, or its one printed page, then the same with blanks, and then
+// either of those with spelling.
 pub fn any_pages(part_counts: [Count]) -> List<Picture> {
   height: Pixels? = if Sim.below(4) == 0 { none } else { 300 + Sim.below(900) }
   (source, paper) = (any_lesson(part_counts), Paper { width: 300 + Sim.below(900), height })
-  pages_of(source, paper) + pages_of(source, paper, any_hiding())
+  pages_of(source, paper)
+    + pages_of(source, paper, any_hiding())
+    + pages_of(source, paper, any_hiding_or_none(), with_spelling: true)
 }
 
-pub fn pages_of(source: Str, paper: Paper, hiding: Hiding = Hiding {}) -> List<Picture> {
+pub fn pages_of(
+  source: Str,
+  paper: Paper,
+  hiding: Hiding = Hiding {},
+  with_spelling: Bool = false,
+) -> List<Picture> {
   entered = lesson.read(source)
-  pages.draw(entered, pages.space_sentences(entered, paper.width, hiding), paper)
+  pages.draw(entered, pages.space_sentences(entered, paper.width, hiding), paper, with_spelling)
     .map(svg => pictures.read(svg))
 }
 

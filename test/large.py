@@ -1,5 +1,6 @@
 #!/usr/bin/env python3
 """Runs the built program on a long lesson and a very long sentence, and reads its pages as XML."""
+import itertools
 import os
 import pathlib
 import random
@@ -11,6 +12,7 @@ WORDS = ["a", "the", "house", "R&D", '"quoted"', "niño's", "]]>"]
 
 random.seed(1)
 entered = {"form": [], "gloss": [], "translation": []}
+spellings = []
 
 
 def sentence(size):
@@ -23,6 +25,7 @@ def sentence(size):
     entered["form"] += [form.strip() for form in forms]
     entered["gloss"] += [gloss.strip() for gloss in glosses]
     entered["translation"] += words
+    spellings.append("".join(forms).replace("-", "").replace("=", ""))
     return (
         f"quechua: {''.join(forms)}\ngloss: {''.join(glosses)}\n"
         f"translation: {' '.join(words)}\nlinks: {'; '.join(links)}\n"
@@ -41,6 +44,17 @@ for page in sorted(pathlib.Path("pages").iterdir()):
             shown[text.get("class")].append(text.text)
 
 assert shown == entered
+
+# With --spelling the tiers are the same, and each sentence is spelled once, in order.
+subprocess.run([os.environ["PROGRAM"], "--spelling", "--out", "spelled"], input=lesson.encode(), check=True)
+texts = [
+    text
+    for page in sorted(pathlib.Path("spelled").iterdir())
+    for text in ElementTree.parse(page).getroot().iter("{http://www.w3.org/2000/svg}text")
+]
+assert {tier: [text.text for text in texts if text.get("class") == tier] for tier in entered} == entered
+runs = itertools.groupby(texts, lambda text: text.get("class"))
+assert [" ".join(text.text for text in run) for kind, run in runs if kind == "spelling"] == spellings
 
 # Each answer is printed, and has a blank with its number. Only punctuation is left of the text.
 hide = [os.environ["PROGRAM"], "--hide", "quechua,gloss,translation"]
