@@ -77,6 +77,11 @@ fn Strip.begins_sentence(self) -> Bool { @row_index == 0 }
 data Page { title: Block = Block { height: 0 }, strips: List<Strip> = [] }
 
 fn spelling_block(sentence: Spaced, width: Pixels) -> Block? {
+  claim before spelling.spell(shown) { shown == spacing.all_parts(sentence.rows) }
+  claim before svg.paragraph(written, _, _, _) {
+    last spelling.spell returned spelled and spelled == written
+  }
+
   text = try spelling.spell(sentence.rows.flat_map(row => row.cells.map(cell => cell.part)))
   var block = svg.paragraph(text, :spelling, 0, line_width(width))
   block.height += gap_below_spelling
@@ -92,6 +97,15 @@ fn strips_of(
   claim result.size == sentence.rows.size
   claim every at in 0..result.size {
     result[at].sentence_number == sentence_number and result[at].row_index == at
+  }
+
+  // A spelling goes with the first row alone, and has no say in how any row is drawn.
+  claim every at in 0..result.size {
+    identical(result[at].spelling, if at == 0 { spelled } else { none })
+      and identical(
+        result[at].block,
+        drawing.draw_row(sentence.rows[at], ties.by_row(sentence)[at]),
+      )
   }
 
   var strips = List<Strip>()

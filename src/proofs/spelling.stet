@@ -1,0 +1,50 @@
+// Why spelling a sentence part by part gives the same text as spelling it word by word.
+part of spelling
+
+spec fn spelling_of(shown: [Pair]) -> [u8] {
+  last = shown.last() else return []
+  :text(form) = last.form else return []
+  before = spelling_of(shown[..shown.size - 1])
+  if last.is_suffix { return before + form.bytes[min(1, form.size)..] }
+  if shown.size == 1 { form.bytes } else { before + [' '] + form.bytes }
+}
+
+// None of the Quechua is hidden.
+spec fn shows(shown: [Pair], typed: [Part]) -> Bool {
+  shown.size == typed.size and every at in 0..typed.size {
+    shown[at].is_suffix == typed[at].is_suffix
+      and shown[at].form is :text(form)
+      and form == typed[at].form
+  }
+}
+
+proof fn loses_only_its_mark(piece: [u8], is_suffix: Bool) {
+  require parts.is_one_piece(piece, is_suffix)
+  claim without_marks(piece) == if is_suffix { piece[1..] } else { piece }
+
+  if is_suffix {
+    prove piece == [piece[0]] + piece[1..]
+    prove without_marks(piece[1..]) == piece[1..]
+  }
+}
+
+proof fn extends_last_word(words: [[u8]], suffix: [u8]) {
+  require words.size > 0
+  claim as_in_a_book(words[..words.size - 1] + [words[words.size - 1] + suffix])
+    == as_in_a_book(words) + without_marks(suffix)
+}
+
+proof fn spells_parts(shown: [Pair], typed: [Part]) {
+  require shows(shown, typed), every it in typed { parts.is_one_part(it) }
+  claim (parts.rejoined(typed, it => it.form).size == 0) == (typed.size == 0)
+  claim spelling_of(shown) == as_in_a_book(parts.rejoined(typed, it => it.form))
+
+  if typed.last() is some(last) {
+    earlier = typed[..typed.size - 1]
+    spells_parts(shown[..shown.size - 1], earlier)
+    loses_only_its_mark(last.form, last.is_suffix)
+    if earlier.size > 0 {
+      extends_last_word(parts.rejoined(earlier, it => it.form), last.form)
+    }
+  }
+}
