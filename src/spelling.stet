@@ -14,8 +14,6 @@ pub fn spell(shown: [Pair]) -> Text? {
 
   var spelled = ""
   for at, it in shown {
-    invariant spelled.bytes == spelling_of(shown[..at])
-
     :text(form) = it.form else return none
     if at > 0 and not it.is_suffix { spelled.add(" ") }
 

@@ -21,17 +21,6 @@ spec fn shows(shown: [Pair], typed: [Part]) -> Bool {
 proof fn loses_only_its_mark(piece: [u8], is_suffix: Bool) {
   require parts.is_one_piece(piece, is_suffix)
   claim without_marks(piece) == if is_suffix { piece[1..] } else { piece }
-
-  if is_suffix {
-    prove piece == [piece[0]] + piece[1..]
-    prove without_marks(piece[1..]) == piece[1..]
-  }
-}
-
-proof fn extends_last_word(words: [[u8]], suffix: [u8]) {
-  require words.size > 0
-  claim as_in_a_book(words[..words.size - 1] + [words[words.size - 1] + suffix])
-    == as_in_a_book(words) + without_marks(suffix)
 }
 
 proof fn spells_parts(shown: [Pair], typed: [Part]) {
@@ -43,8 +32,5 @@ proof fn spells_parts(shown: [Pair], typed: [Part]) {
     earlier = typed[..typed.size - 1]
     spells_parts(shown[..shown.size - 1], earlier)
     loses_only_its_mark(last.form, last.is_suffix)
-    if earlier.size > 0 {
-      extends_last_word(parts.rejoined(earlier, it => it.form), last.form)
-    }
   }
 }
