@@ -53,6 +53,21 @@ A4, a lesson of 5,000 ordinary sentences takes about 8 seconds, and one sentence
 1,000 words about 3. That sentence takes a minute at `--width 4000`, and over five at the greatest
 width.
 
+## Showing the normal spelling
+
+    tmp/wordparts examples/lesson.txt --spelling --out tmp/pages
+
+`--spelling` writes each sentence out whole above its first line, beside its number, on printed and
+saved pages. That's your Quechua line without its joining `-` and `=`, and with one space between
+words, so `"Wasi-kuna-pi=chu?" ni-n.` is spelled `"Wasikunapichu?" nin.`
+
+A spelling wraps at spaces, and a word that's wider than a line is squeezed. It stays with the
+sentence's first line, and isn't repeated on a later page. It takes room, so pages may end sooner or
+be made taller, but each sentence keeps its lines, breaks, links and markers.
+
+On a practice page, a sentence that has a blank in its Quechua isn't spelled, since that would give
+the answer away. The other sentences are.
+
 ## Practicing
 
     tmp/wordparts examples/lesson.txt --hide gloss --out tmp/pages
@@ -99,7 +114,12 @@ Proved:
   answer's ends and a gloss's abbreviations is only tested.
 - **No answer is given away.** Take two lessons with the same title and definitions, whose sentences
   have the same links in the same order, and show the same texts and the same blanks with the same
-  punctuation. Their pages are the same, byte for byte. This proof covers the drawing too.
+  punctuation. Their pages are the same, byte for byte. This proof covers the drawing too,
+  with or without `--spelling`.
+- **Spelling.** The text that's handed over to be wrapped is the words of the Quechua line, in
+  order, with one space between them and with nothing taken out but the three hyphens and `=`.
+  There's no such text exactly when the sentence has a blank in its Quechua. The lines and breaks
+  are chosen without regard to `--spelling`. Wrapping and placing the text are only tested.
 - **Breaks.** A line has the width of the page that was asked for, less 112 pixels. The chosen lines
   all fit in that. No breaks that keep both languages in order take fewer lines, and none with as
   many lines cut fewer links. A sentence is refused as too wide only if one part or word is wider
@@ -132,6 +152,8 @@ Only tested:
   - the lines and markers show exactly the links that were entered
   - a blank is 96 pixels long, with 24 clear above it and its number beside it
   - with the printed answers written in, a practice page reads as the sentence that was typed
+  - a sentence is spelled once, in lines that are filled from the left, above its first row and on
+    the same page, and the rows, links and markers are the same as without it
   - each bundle has one color, a part with no link is gray, and every text has enough contrast
 - The key: which abbreviations it lists, in what order and columns, and beside which meanings.
 - Where pages end, against a plain model, and their numbering, and saving them.
