@@ -118,8 +118,9 @@ Proved:
   with or without `--spelling`.
 - **Spelling.** The text that's handed over to be wrapped is the words of the Quechua line, in
   order, with one space between them and with nothing taken out but the three hyphens and `=`.
-  There's no such text exactly when the sentence has a blank in its Quechua. The lines and breaks
-  are chosen without regard to `--spelling`. Wrapping and placing the text are only tested.
+  A sentence that has a blank in its Quechua has no such text. The lines and breaks are chosen
+  without regard to `--spelling`. Wrapping the text, and that every other sentence's reaches its
+  page, are only tested.
 - **Breaks.** A line has the width of the page that was asked for, less 112 pixels. The chosen lines
   all fit in that. No breaks that keep both languages in order take fewer lines, and none with as
   many lines cut fewer links. A sentence is refused as too wide only if one part or word is wider
