@@ -97,8 +97,9 @@ These are refused, with exit code 2:
 
 ## What's proved, and what's tested
 
-The proofs cover every run that finishes. They begin at a sentence's lines of text, and end where
-its rows and markers are handed over to be drawn.
+The proofs cover every run that finishes. They begin once a sentence's lines have been found in the
+lesson, and stop before anything is drawn, unless a rule says otherwise. Wherever a rule speaks of
+widths, it trusts the program's own measurements, with their padding and gaps.
 
 Proved:
 - **Pairing.** A Quechua line and its gloss are accepted exactly when they have as many words, each
@@ -106,38 +107,39 @@ Proved:
   hyphens and at `=`, and nowhere else. Each part gets the gloss in its own position, and joined
   again the pieces are the words that were typed, with `-` for each hyphen. Splitting a line at its
   spaces is left to Stet's library.
-- **Mistakes.** A lesson in which a mistake was found is never drawn, and the reader never refuses
-  one without listing a mistake. The messages and their line numbers are only tested.
+- **Mistakes.** A lesson in which a mistake was found is never drawn, and reading a lesson never
+  fails without listing a mistake. The messages and their line numbers are only tested.
 - **Blanks.** Writing each answer in the blank with its number gives back the sentence's parts,
   glosses and words. The numbers count up from 1 through the three tiers, with one answer for each.
-  Just what `--hide` and `--only` ask for becomes a blank, if an answer is found in it. Finding an
-  answer's ends and a gloss's abbreviations is only tested.
-- **No answer is given away.** Take two lessons with the same title and definitions, whose sentences
-  have the same links in the same order, and show the same texts and the same blanks with the same
-  punctuation. Their pages are the same, byte for byte. This proof covers the drawing too,
-  with or without `--spelling`.
-- **Spelling.** The text that's handed over to be wrapped is the words of the Quechua line, in
-  order, with one space between them and with nothing taken out but the three hyphens and `=`.
-  A sentence that has a blank in its Quechua has no such text. The lines and breaks are chosen
-  without regard to `--spelling`. Wrapping the text, and that every other sentence's reaches its
-  page, are only tested.
+  Just what `--hide` and `--only` ask for becomes a blank, if an answer is found in it. Finding a
+  gloss's abbreviations is only tested. So is finding the answer: that all of it is hidden, and only
+  punctuation and symbols are left beside the blank.
+- **What's under a blank can't be told from the page.** Two lessons that differ only in what's under
+  the same blanks give the same pages, byte for byte, if their links were typed in the same order.
+  This covers the drawing too, with or without `--spelling`. The title and the warnings aren't
+  hidden, so they can still show an answer.
+- **Spelling.** A spelling is the words of the Quechua line, in order, with one space between them
+  and with nothing taken out but the three hyphens and `=`. A sentence that has a blank in its
+  Quechua has no spelling. `--spelling` doesn't change a sentence's lines or breaks. Wrapping each
+  spelling, and putting it above its own sentence, are only tested.
 - **Breaks.** A line has the width of the page that was asked for, less 112 pixels. The chosen lines
   all fit in that. No breaks that keep both languages in order take fewer lines, and none with as
   many lines cut fewer links. A sentence is refused as too wide only if one part or word is wider
-  than a line. All this takes the measured widths, with their padding and gaps, as given.
-- **Rows.** They hold every part, with its gloss, and every word, or the blank that stands for it,
-  once each and in order. Each has at least the room that it was measured at, and from left to right
-  none overlaps its neighbor or passes the margin.
-- **Links.** A name that's copied exactly from the sentence never finds another part or word. Each
-  link that was read joins a part and a word of its own sentence, and none counts twice. The bundles
-  stand for exactly those links. An end of a bundle is picked for a marker exactly when one of its
-  links leads to another line. A bundle has the same marker on every row, and no other bundle of the
-  sentence has it.
+  than a line.
+- **Rows.** A row is one line of a sentence, with its three tiers. The rows hold every part, with its
+  gloss, and every word, or the blank that stands for it, once each and in order. Each has enough
+  room, and from left to right none overlaps its neighbor or passes the margin.
+- **Links.** Each link that was read joins a part and a word of its own sentence, and none counts
+  twice. Links that are drawn as one branching line are a bundle, and the bundles stand for exactly
+  the links that were read. An end of a bundle gets a marker exactly when one of its links leads to
+  another line. A bundle has the same marker on every row, and no other bundle of the sentence has
+  it. Looking up a name that's copied exactly, as `-kuna` is with its hyphen, never finds another
+  part or word. But it's only tested that the links that were read are the ones that you typed, and
+  that each line and marker is drawn at the right part or word.
 - **Pages.** Every row is given a place on one page, in order, and a printed lesson is one page.
 
 Only tested:
-- Sorting the lesson's lines into sentences, and that every sentence and link that was typed is
-  kept.
+- Sorting the lesson's lines into sentences, and that every sentence that was typed is kept.
 - The rest of looking up names: that a good one is accepted, and what its number, capitals, hyphens
   and punctuation do.
 - The warnings: which words and abbreviations get one, and in what order.
