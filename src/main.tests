@@ -614,3 +614,30 @@ test "--spelling changes no answer or mistake" with scenarios {
     }
   })
 }
+
+test "a name with a hyphen counts the suffixes, and not a clitic that's spelled alike"
+    with scenarios {
+  source = """
+    quechua: mana=n hamu-n=chu wasi-n-man
+    gloss: not=DIR come-3=NEG house-3.POSS-ALL
+    translation: she does not come to his house
+    links: -n#1 > she; -n#2 > his
+    """
+  with_tool(() => {
+    expect run_command("--hide translation --only POSS,DIR --answers", input: source)
+      == CommandResult { stdout: "(1) [1] his\n" }
+  })
+}
+
+test "a name needs no number if only one part has its mark" with scenarios {
+  source = """
+    quechua: Mana=n hamu-n=chu ni-ni.
+    gloss: not=DIR come-3=NEG say-1SG
+    translation: I say she surely does not come.
+    links: =n > surely; \u{2011}n > she; n#2 > does; -chu > not; -ni > I; ni#1 > say
+    """
+  with_tool(() => {
+    expect run_command("--hide translation --only 3,SG,NEG --answers", input: source)
+      == CommandResult { stdout: "(1) [1] I [2] she [3] does [4] not\n" }
+  })
+}
