@@ -30,19 +30,25 @@ fn any_ending() -> Text {
 
 fn punctuated(spelling: Str) -> Text { "{any_opening()}{with_any_hyphens(spelling)}{any_ending()}" }
 
-// Names an item in any way that the README allows.
-fn any_name(items: [Text], index: Int) -> Text {
+// Names an item in any way that the README allows. `joins` has the mark or the space before each.
+fn any_name(items: [Text], joins: [Text], index: Int) -> Text {
   spelling = items[index]
-  ordinal = items[..index + 1].count(item => item == spelling)
-  typed = punctuated(sim.one_of([spelling, spelling.upper_ascii()]))
+  alike = List.filled_by(items.size, at => at).filter(at => items[at] == spelling)
+
+  // A name may have the item's own mark, or one that no item of that spelling has.
+  var mark: Text = sim.one_of(["", "-", "="])
+  if alike.any(at => joins[at] == mark) { mark = joins[index].trim() }
+  counted = if mark == joins[index] { alike.filter(at => joins[at] == mark) } else { alike }
+  ordinal = counted.count(at => at <= index)
+  typed = with_any_hyphens(mark) + punctuated(sim.one_of([spelling, spelling.upper_ascii()]))
   var names: List<Text> = ["#{index + 1}{any_ending()}", "{typed}#{ordinal}{any_ending()}"]
-  if items.count(item => item == spelling) == 1 { names.push(typed) }
+  if counted.size == 1 { names.push(typed) }
   sim.one_of(names)
 }
 
 type Count = Int where 1 <= it <= 8
 
-test "a sentence has just the links that its groups name, whatever the punctuation" (
+test "a sentence has just the links that its groups name, whatever the marks and punctuation" (
   part_count: Count,
   word_count: Count,
   group_count: Count,
@@ -50,19 +56,22 @@ test "a sentence has just the links that its groups name, whatever the punctuati
   spellings: List<Text> = ["a", "ta", "tan", "t'a", "2", "∅", "+"]
   forms = List.filled_by(part_count, _ => sim.one_of(spellings))
   words = List.filled_by(word_count, _ => sim.one_of(spellings + ["a-ta", "a-ta-n", "a–ta"]))
-  var quechua = punctuated(forms[0])
-  for form in forms[1..] {
-    quechua += with_any_hyphens(sim.one_of([" ", "-", "="])) + punctuated(form)
-  }
+  joins: List<Text> =
+    List.filled_by(part_count, at => if at > 0 { sim.one_of([" ", "-", "="]) } else { " " })
+  var quechua = ""
+  for at, form in forms { quechua += with_any_hyphens(joins[at]) + punctuated(form) }
 
-  translation = words.map(word => punctuated(word)).join(" ")
+  // In a translation, a leading hyphen or equals sign is only punctuation.
+  spaces: List<Text> = words.map(_ => " ")
+  translation = words.map(word => "{sim.one_of(["", "-", "="])}{punctuated(word)}").join(" ")
   var source = "quechua: {quechua}\ngloss: {quechua}\ntranslation: {translation}\nlinks: ;"
   var expected = Set<(Int, Int)>()
   for _ in 0..group_count {
     from = List.filled_by(1 + Sim.below(6), _ => Sim.below(part_count))
     to = List.filled_by(1 + Sim.below(6), _ => Sim.below(word_count))
     source += sim.one_of([";", " ; ", "\nlinks: "])
-    source += "{from.map(index => any_name(forms, index)).join(" ")} > {to.map(index => any_name(words, index)).join(" ")}"
+    source += from.map(index => any_name(forms, joins, index)).join(" ")
+    source += " > {to.map(index => any_name(words, spaces, index)).join(" ")}"
     expected.extend(from.flat_map(index => to.map(word => (index, word))))
   }
 

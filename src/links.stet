@@ -5,8 +5,10 @@ import ./parts { with_plain_hyphens }
 
 pub data BadLink { message: Text }
 
+pub type Noun = part | word
+
 // The parts or the words of one sentence, for looking up by name.
-pub type Names { noun: Text, spellings: List<Text>, pub readonly keys: List<Text> }
+pub type Names { noun: Noun, spellings: List<Text>, pub readonly keys: List<Text> }
   claim @keys == @spellings.map(spelling => key_of(spelling))
 
 // Unicode counts the "=" before a clitic as a symbol, and the apostrophe "ʼ" as a letter.
@@ -31,8 +33,7 @@ fn key_of(spelling: Str) -> Text {
   with_plain_hyphens(unicode.name_key(bare(spelling))).replace("’", "'").replace("ʼ", "'")
 }
 
-// `noun` is what messages call one of the items.
-pub fn Names.new(noun: Str, spellings: [Text]) -> Names {
+pub fn Names.new(noun: Noun, spellings: [Text]) -> Names {
   claim result.keys.size == spellings.size
 
   Names { noun, spellings, keys: spellings.map(spelling => key_of(spelling)) }
@@ -64,6 +65,17 @@ fn Names.matching(self, spelling: Str) -> List<Size> {
   matches
 }
 
+// The item is a part that has both the name, apart from any number, and the joining mark that the
+// name begins with.
+spec fn Names.has_name_and_mark(self, at: Size, name: Str) -> Bool {
+  if @noun != :part or at >= @keys.size { return false }
+  (typed, form) = (with_plain_hyphens(name), @spellings[at])
+  has_mark = (typed.starts_with("-") and form.starts_with("-"))
+    or (typed.starts_with("=") and form.starts_with("="))
+  has_mark
+    and (@keys[at] == key_of(split_ordinal(name).0) or (@keys[at] == key_of(name) and form.has('#')))
+}
+
 // Finds the only "the" by "the", the second "the" by "the#2", and the second item of all by "#2".
 fn Names.find(self, name: Str) -> Size {
   claim if succeeds { result < @keys.size }
@@ -75,6 +87,13 @@ fn Names.find(self, name: Str) -> Size {
     }
   }
 
+  // If some part has the name and its joining mark, then so has the one that's found.
+  claim if succeeds {
+    every at in 0..@keys.size {
+      if @has_name_and_mark(at, name) { @has_name_and_mark(result, name) }
+    }
+  }
+
   (spelling, ordinal) = split_ordinal(name)
   var matches = @matching(name)
   if ordinal is some(number) {
@@ -83,7 +102,7 @@ fn Names.find(self, name: Str) -> Size {
     if @matching(spelling).get(number - 1) is some(index) { matches.push_unique(index) }
   }
 
-  if matches.is_empty() { fail BadLink { message: "there's no {@noun} \"{name}\"" } }
+  if matches.is_empty() { fail BadLink { message: "there's no {@noun.name} \"{name}\"" } }
   if matches.size > 1 {
     advice = if ordinal is none {
       "is repeated, so say which, from {name}#1 to {name}#{matches.size}"
@@ -92,7 +111,7 @@ fn Names.find(self, name: Str) -> Size {
       "could be {choices}, so name it in another way"
     }
 
-    fail BadLink { message: "the {@noun} \"{name}\" {advice}" }
+    fail BadLink { message: "the {@noun.name} \"{name}\" {advice}" }
   }
 
   matches[0]

@@ -1,6 +1,6 @@
 fn linked(group: Str) -> List<(Int, Int)> {
-  parts = Names("part", ["Ñuqa", "=m", "t’anta", "-ta", "aycha", "-ta."])
-  words = Names("word", ["I", "—", "the", "bread,", "The", "C#"])
+  parts = Names(:part, ["Ñuqa", "=m", "t’anta", "-ta", "aycha", "-ta."])
+  words = Names(:word, ["I", "—", "the", "bread,", "The", "C#"])
   read_group(group, parts, words).map(link => (Int(link.part), Int(link.word)))
 }
 
@@ -40,8 +40,8 @@ test "a group needs exactly two sides" {
 
 // Returns the position of the one word of `translation` that `name` is linked to.
 fn word_named(name: Str, translation: Str) -> Int {
-  words = Names("word", translation.words().map(word => copy word))
-  [link] = read_group("a > {name}", Names("part", ["a"]), words) else panic("one name, one link")
+  words = Names(:word, translation.words().map(word => copy word))
+  [link] = read_group("a > {name}", Names(:part, ["a"]), words) else panic("one name, one link")
   link.word
 }
 
@@ -61,8 +61,8 @@ test "a number may be followed by punctuation, as in a list" {
 }
 
 test "a part that's only a symbol is named like any other" {
-  parts = Names("part", ["ri", "-∅,", "puri", "-∅"])
-  expect read_group("-∅#1 ∅#2 > he", parts, Names("word", ["he"])).map(link => Int(link.part))
+  parts = Names(:part, ["ri", "-∅,", "puri", "-∅"])
+  expect read_group("-∅#1 ∅#2 > he", parts, Names(:word, ["he"])).map(link => Int(link.part))
     == [1, 3]
 }
 
