@@ -22,6 +22,8 @@
 9. What's spelled out is my own Quechua, in my order, and is never printed over anything else or
    past the margin.
 10. With or without `--spelling`, each sentence has the same lines, breaks, links and markers.
+11. A name with a joining mark never links some other part when the sentence has one of that name and
+    mark.
 
 On a practice page, rules 1 to 5 hold with each blank standing in for its answer.
 

@@ -42,6 +42,13 @@ summary is lost, the saved pages stay.
 - `PARTS > WORDS` links each of those parts to each of those words, and `;` separates such groups.
   Names needn't match in capitals, in which of the three hyphens they use or in the punctuation
   around them. `they#2` is the second "they", and `#2` is the second part or word of the sentence.
+- A part's name that begins with `-` or `=` means only the parts of that name which have that mark,
+  and `#` counts among those. In `mana=n hamu-n=chu wasi-n-man`, `=n` is the clitic, `-n#1` is the
+  verb's suffix and `-n#2` is the noun's, while a plain `n#1` to `n#3` counts all three. If no part
+  of that name has the mark, it's ignored, as it always is in the name of a translation's word.
+  **Check an older lesson's links** if they have a name such as `-n#2`, and the sentence also has
+  that name with the other mark or with none. Those used to be counted too, so the same name may now
+  link another part, or be refused.
 - The key knows [about 70 common abbreviations](src/abbreviations.stet). `abbreviation:` adds one,
   or changes its meaning, for the whole lesson.
 - Digits that are grouped in threes, as in `1,000` or `2.500`, are a number, and add nothing to the
@@ -134,8 +141,10 @@ Proved:
   the links that were read. An end of a bundle gets a marker exactly when one of its links leads to
   another line. A bundle has the same marker on every row, and no other bundle of the sentence has
   it. Looking up a name that's copied exactly, as `-kuna` is with its hyphen, never finds another
-  part or word. But it's only tested that the links that were read are the ones that you typed, and
-  that each line and marker is drawn at the right part or word.
+  part or word. If some part has a name and the joining mark that it begins with, the name never
+  finds a part that lacks either. Taking off a name's number, capitals and punctuation is only
+  tested. So is that the links that were read are the ones that you typed, and that each line and
+  marker is drawn at the right part or word.
 - **Pages.** Every row is given a place on one page, in order, and a printed lesson is one page.
 
 Only tested:

@@ -41,6 +41,8 @@ pub fn Names.new(noun: Noun, spellings: [Text]) -> Names {
 
 // Splits "the#2", or "the#2," in a list, into "the" and 2.
 fn split_ordinal(name: Str) -> (Str, Int?) {
+  claim if result.0.is_empty() { name.is_empty() or name.starts_with("#") }
+
   (spelling, some(after)) = name.cut_last('#') else return (name, none)
   (digits, ending) = unicode.split_prefix_where(after, c => c.is_digit())
   if ending.chars.all(c => is_punctuation(c)) and digits.parse_digits(10) is some(number) {
@@ -50,16 +52,31 @@ fn split_ordinal(name: Str) -> (Str, Int?) {
   (name, none)
 }
 
-// Returns the positions of the items that `spelling` matches. An empty one matches them all.
-fn Names.matching(self, spelling: Str) -> List<Size> {
+// Returns the joining mark that `text` begins with, which is "-" for any of the three hyphens.
+fn leading_mark(text: Str) -> u8? {
+  claim if text.starts_with("#") { result is none }
+
+  first = try with_plain_hyphens(text).get(0)
+  if first is '-' | '=' { first } else { none }
+}
+
+// Returns the positions of the items that `spelling` matches, and that have `mark` if it's given.
+// An empty spelling matches any item.
+fn Names.matching(self, spelling: Str, mark: u8?) -> List<Size> {
   claim every at: Size {
-    result.has(at) == (at < @keys.size and (spelling.is_empty() or @keys[at] == key_of(spelling)))
+    result.has(at)
+      == (at < @keys.size
+        and (spelling.is_empty() or @keys[at] == key_of(spelling))
+        and (mark is none or leading_mark(@spellings[at]) == mark))
   }
 
   wanted = key_of(spelling)
   var matches = List<Size>()
   for index, key in @keys {
-    if spelling.is_empty() or key == wanted { matches.push(index) }
+    if (spelling.is_empty() or key == wanted)
+        and (mark is none or leading_mark(@spellings[index]) == mark) {
+      matches.push(index)
+    }
   }
 
   matches
@@ -69,11 +86,26 @@ fn Names.matching(self, spelling: Str) -> List<Size> {
 // name begins with.
 spec fn Names.has_name_and_mark(self, at: Size, name: Str) -> Bool {
   if @noun != :part or at >= @keys.size { return false }
-  (typed, form) = (with_plain_hyphens(name), @spellings[at])
+  (typed, form) = (with_plain_hyphens(name), with_plain_hyphens(@spellings[at]))
   has_mark = (typed.starts_with("-") and form.starts_with("-"))
     or (typed.starts_with("=") and form.starts_with("="))
   has_mark
-    and (@keys[at] == key_of(split_ordinal(name).0) or (@keys[at] == key_of(name) and form.has('#')))
+    and (@keys[at] == key_of(split_ordinal(name).0)
+      or (@keys[at] == key_of(name) and @spellings[at].has('#')))
+}
+
+// Returns the joining mark that `name` begins with, if some part of that name has it too.
+fn Names.mark_needed_by(self, name: Str) -> u8? {
+  claim result is none or result == leading_mark(name)
+  claim every at in 0..@keys.size {
+    if @has_name_and_mark(at, name) { result is not none }
+  }
+
+  if @noun != :part { return none }
+  mark = try leading_mark(name)
+  is_used = not @matching(split_ordinal(name).0, mark).is_empty()
+    or @matching(name, mark).any(index => @spellings[index].has('#'))
+  if is_used { mark } else { none }
 }
 
 // Finds the only "the" by "the", the second "the" by "the#2", and the second item of all by "#2".
@@ -95,14 +127,18 @@ fn Names.find(self, name: Str) -> Size {
   }
 
   (spelling, ordinal) = split_ordinal(name)
-  var matches = @matching(name)
+  mark = @mark_needed_by(name)
+  var matches = @matching(name, mark)
   if ordinal is some(number) {
     // The sentence may have a word such as "#1" itself, and then the name could mean that too.
     matches = matches.filter(index => @spellings[index].has('#'))
-    if @matching(spelling).get(number - 1) is some(index) { matches.push_unique(index) }
+    if @matching(spelling, mark).get(number - 1) is some(index) { matches.push_unique(index) }
   }
 
-  if matches.is_empty() { fail BadLink { message: "there's no {@noun.name} \"{name}\"" } }
+  if matches.is_empty() {
+    fail BadLink { message: "there's no {@noun.name} \"{name}\"" }
+  }
+
   if matches.size > 1 {
     advice = if ordinal is none {
       "is repeated, so say which, from {name}#1 to {name}#{matches.size}"

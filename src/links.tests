@@ -69,3 +69,23 @@ test "a part that's only a symbol is named like any other" {
 test "an apostrophe at the end of a word may be typed in any way" {
   expect word_named(each("boys", "boys'", "boys’"), "the boysʼ house") == 1
 }
+
+fn part_named(name: Str, forms: [Text]) -> Int {
+  read_group("{name} > w", Names(:part, forms), Names(:word, ["w"]))[0].part
+}
+
+test "a marked name is counted, and refused, among just the parts with its mark" {
+  forms: List<Text> = ["n", "=n", "-n", "-N."]
+  expect part_named("-n", forms) fails BadLink {
+    message: `the part "-n" is repeated, so say which, from -n#1 to -n#2`,
+  }
+
+  name = each("-n#3", "=n#2")
+  expect part_named(name, forms) fails BadLink { message: "there's no part \"{name}\"" }
+}
+
+test "a name's mark decides between a part that's spelled with a number and a numbered one" {
+  expect part_named("-n#1", ["a", "=n#1", "-n"]) == 2
+  expect part_named("=n#1", ["a", "=n#1", "-n"]) == 1
+  expect part_named("-n#2", ["a", "=n#2", "-n"]) fails BadLink { .. }
+}
