@@ -641,3 +641,25 @@ test "a name needs no number if only one part has its mark" with scenarios {
       == CommandResult { stdout: "(1) [1] I [2] she [3] does [4] not\n" }
   })
 }
+
+test "a comment ends with its line, whichever ending that has" with scenarios {
+  source = "quechua: wasi\ngloss: house\ntranslation: house\n"
+    + "# pasted\rquechua: allqu\rgloss: dog\rtranslation: dog\r"
+    + "# pasted\u{2028}quechua: misi\u{2028}gloss: cat\u{2028}translation: cat\u{2028}"
+    + "quechua: atuq\u{2029}gloss: fox\u{2029}translation: fox\u{2029}"
+    + "# pasted\u{85}quechua: urpi\u{85}gloss: dove\u{85}translation: dove\u{85}"
+  with_tool(() => {
+    expect run_command("--hide translation --answers", input: source) == CommandResult {
+      stdout: "(1) [1] house\n(2) [1] dog\n(3) [1] cat\n(4) [1] fox\n(5) [1] dove\n",
+    }
+  })
+}
+
+test "every line ending counts once in a line number" with scenarios {
+  source = "# pasted\r\nquechua: mana=n hamu-n=chu\rgloss: not=DIR come-3=NEG\u{2028}"
+    + "translation: she does not come\r\nlinks: =n#2 > she\n"
+  with_tool(() => {
+    expect save_lesson(source)
+      == CommandResult { exit_code: 1, stderr: "<stdin>:5: there's no part \"=n#2\"\n" }
+  })
+}
