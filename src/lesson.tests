@@ -178,3 +178,44 @@ test "a character that SVG can't hold is refused" {
   unwritable = each("\u{0}", "\u{1b}", "\u{ffff}")
   expect complaints("title: a{unwritable}b\n{house}") == ["1: the line has a control character"]
 }
+
+// Ends each line in any way. A lone CR isn't put before an LF, since the two would be one ending.
+fn with_any_endings(file: [u8]) -> List<u8> {
+  var pasted = List<u8>()
+  for byte in file {
+    if byte != '\n' {
+      pasted.push(byte)
+      continue
+    }
+
+    var endings: List<Text> = ["\r\n", "\r", "\u{85}", "\u{2028}", "\u{2029}"]
+    if not pasted.ends_with("\r") { endings.push("\n") }
+    pasted.extend(sim.one_of(endings))
+  }
+
+  pasted
+}
+
+// The pages, the answers and the messages are all made from what this reads.
+fn outcome(file: [u8]) -> (Lesson?, List<Mistake>) {
+  entered = read(decode(file)) catch e { return (none, e.all) }
+  (entered, entered.warnings())
+}
+
+test "a lesson reads the same, with the same messages, whichever line endings it has" (
+  counts: [samples.Count; 2],
+) {
+  var file = copy sim.one_of(["", "\u{feff}"]).bytes
+  for line in samples.any_lesson(counts).lines() {
+    file.extend(sim.one_of(["", "", "\n", "\n\n", " \n", "# A comment, with Å, … and ‧\n"]))
+    file.extend("{line}\n")
+  }
+
+  // The lesson may end without a line ending, or with a mistake, or in another encoding.
+  file.extend(sim.one_of(["", "# The end", "links: #99 > w", "stray\n", "title: \u{b}!"]))
+  if Sim.below(4) == 0 {
+    file.extend([u8(sim.one_of([0x85, 0xc2, 0xe2, 0xf1])), '\n'])
+  }
+
+  expect outcome(with_any_endings(file)) == outcome(file)
+}
