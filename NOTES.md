@@ -24,6 +24,8 @@
 10. With or without `--spelling`, each sentence has the same lines, breaks, links and markers.
 11. A name with a joining mark never links some other part when the sentence has one of that name and
     mark.
+12. My lesson gives the same pages, answers and messages, whether its lines end in LF, CR LF, a lone
+    CR, U+0085, U+2028 or U+2029.
 
 On a practice page, rules 1 to 5 hold with each blank standing in for its answer.
 

@@ -33,6 +33,7 @@ summary is lost, the saved pages stay.
 
 - Each `quechua:` begins a sentence, which needs a `gloss:` and a `translation:`. The rest is
   optional.
+- A line ends at LF, CR LF, a lone CR, U+0085, U+2028 or U+2029, and a lesson may mix them.
 - Divide a word with `-`, or with `=` before a clitic, and divide its gloss into as many pieces. Join
   the words within one gloss with a period, as in `go.out`. A word that has `-` where its gloss
   has `=`, or the other way round, gets a warning, and is still drawn.
@@ -148,7 +149,8 @@ Proved:
 - **Pages.** Every row is given a place on one page, in order, and a printed lesson is one page.
 
 Only tested:
-- Sorting the lesson's lines into sentences, and that every sentence that was typed is kept.
+- Finding the lesson's lines, whichever endings they have, and sorting them into sentences, and that
+  every sentence that was typed is kept.
 - The rest of looking up names: that a good one is accepted, and what its number, capitals, hyphens
   and punctuation do.
 - The warnings: which words and abbreviations get one, and in what order.

@@ -165,10 +165,18 @@ fn Draft.finish(self) -> Sentence {
   }
 }
 
+// Writes each line ending as a line feed. CR LF goes first, since it's only one ending.
+fn with_line_feeds(text: Str) -> Text {
+  var plain = text.replace("\r\n", "\n")
+  for ending in ["\r", "\u{85}", "\u{2028}", "\u{2029}"] { plain = plain.replace(ending, "\n") }
+  plain
+}
+
 pub fn decode(file: [u8]) -> Str {
   file.utf8() else {
-    valid_lines = file.split('\n').list().find_where(line => line.utf8() is none)
-    line_number = (valid_lines else panic("some line of invalid text is invalid")) + 1
+    var valid_size = 0
+    while file.decode_char(valid_size) is some((_, size)) { valid_size += size }
+    line_number = with_line_feeds(file[..valid_size].utf8_lossy()).count("\n") + 1
     fail Mistakes { all: [Mistake { line_number, message: "the file isn't in UTF-8" }] }
   }
 }
@@ -179,7 +187,7 @@ pub fn read(source: Str) -> Lesson {
   claim if fails problem { not problem.all.is_empty() }
 
   var reader = Reader {}, mistakes = List<Mistake>()
-  for index, line in source.lines() {
+  for index, line in with_line_feeds(source).lines() {
     // Every failure leaves a mistake in the list.
     invariant if mistakes.is_empty() { Reader.add never failed }
 
