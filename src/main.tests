@@ -663,3 +663,18 @@ test "every line ending counts once in a line number" with scenarios {
       == CommandResult { exit_code: 1, stderr: "<stdin>:5: there's no part \"=n#2\"\n" }
   })
 }
+
+test "a zero suffix isn't spelled, but keeps its place in the tiers" with scenarios {
+  source = """
+    quechua: Ka-∅-n. "Hamu-rqa-Ø?" ri-0-n=ø 0 wasi-10.
+    gloss: be-PRS-3 come-PST-3 go-PRS-3=DIR zero house-ten
+    translation: There is. "Came?" goes zero house ten.
+    """
+  with_tool(() => {
+    expect run_command("--spelling --out pages", input: source)
+      == CommandResult { stdout: "Saved 1 page with 1 line. Breaks cut 0 of 0 links.\n" }
+    expect saved_page("page-001").texts(:spelling) == [`Kan. "Hamurqa?" rin 0 wasi10.`]
+    expect saved_page("page-001").texts(:form).join(" ")
+      == `Ka -∅ -n. "Hamu -rqa -Ø?" ri -0 -n =ø 0 wasi -10.`
+  })
+}
