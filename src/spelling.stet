@@ -4,6 +4,7 @@ part proofs/spelling
 import unicode
 import ./abbreviations { Glossary }
 import ./lesson { Sentence }
+import ./links
 import ./parts { Part }
 import ./practice { Hiding, Pair }
 
@@ -24,13 +25,33 @@ pub fn spell(shown: [Pair]) -> Text? {
   spelled
 }
 
-spec fn without_marks(word: [u8]) -> [u8] { word.filter(byte => byte != '-' and byte != '=') }
+spec fn is_all_punctuation(text: [u8]) -> Bool {
+  every code in utf8_chars(text) {
+    u32.of(code) is some(n) and Char.of(n) is some(c) and links.is_punctuation(c)
+  }
+}
 
-// Takes the marks out of each word, and puts one space between the words.
+// Takes off a zero sign that has nothing after it but punctuation.
+spec fn as_pronounced(suffix: [u8]) -> [u8] {
+  rest = suffix.strip_prefix("∅")
+    else suffix.strip_prefix("Ø")
+    else suffix.strip_prefix("ø")
+    else suffix.strip_prefix("0")
+    else suffix
+  if is_all_punctuation(rest) { rest } else { suffix }
+}
+
+// Takes out each joining mark, and any zero suffix that it joins.
+spec fn as_one_word(word: [u8]) -> [u8] {
+  mark = word.find_last_where(byte => byte == '-' or byte == '=') else return word
+  as_one_word(word[..mark]) + as_pronounced(word[mark + 1..])
+}
+
+// Puts one space between the words.
 spec fn as_in_a_book(words: [[u8]]) -> [u8] {
   last = words.last() else return []
-  if words.size == 1 { return without_marks(last) }
-  as_in_a_book(words[..words.size - 1]) + [' '] + without_marks(last)
+  if words.size == 1 { return as_one_word(last) }
+  as_in_a_book(words[..words.size - 1]) + [' '] + as_one_word(last)
 }
 
 // Whatever is hidden, a spelling is the line of Quechua that the learner typed.

@@ -18,9 +18,9 @@ spec fn shows(shown: [Pair], typed: [Part]) -> Bool {
   }
 }
 
-proof fn loses_only_its_mark(piece: [u8], is_suffix: Bool) {
-  require parts.is_one_piece(piece, is_suffix)
-  claim without_marks(piece) == if is_suffix { piece[1..] } else { piece }
+proof fn adds_one_suffix(word: [u8], suffix: [u8]) {
+  require parts.is_one_piece(suffix, true)
+  claim as_one_word(word + suffix) == as_one_word(word) + as_pronounced(suffix[1..])
 }
 
 proof fn spells_parts(shown: [Pair], typed: [Part]) {
@@ -31,6 +31,8 @@ proof fn spells_parts(shown: [Pair], typed: [Part]) {
   if typed.last() is some(last) {
     earlier = typed[..typed.size - 1]
     spells_parts(shown[..shown.size - 1], earlier)
-    loses_only_its_mark(last.form, last.is_suffix)
+    if last.is_suffix {
+      adds_one_suffix(parts.rejoined(earlier, it => it.form).last() else [], last.form)
+    }
   }
 }
