@@ -19,8 +19,8 @@
 7. A practice page never gives an answer away. Two lessons that differ only in what's under the same
    blanks, with the same links, give the same pages, byte for byte.
 8. Writing each printed answer in the blank with its number gives back my sentence exactly.
-9. What's spelled out is my own Quechua, in my order, and is never printed over anything else or
-   past the margin.
+9. What's spelled out is my own Quechua, in my order, and loses nothing but joining marks and zero
+   suffixes. It's never printed over anything else or past the margin.
 10. With or without `--spelling`, each sentence has the same lines, breaks, links and markers.
 11. A name with a joining mark never links some other part when the sentence has one of that name and
     mark.
@@ -67,7 +67,8 @@ On a practice page, rules 1 to 5 hold with each blank standing in for its answer
   one line and its key, with any title and spelling, is made taller.
 - A spelling is never parted from its sentence's first line or split between pages, so a very long
   one makes its page taller. It counts as part of the sentence when that's kept whole.
-- A spelling loses only the joining marks, so the zero suffix in `ri-∅` is spelled `ri∅`.
+- After a zero sign, `ʼ` counts as punctuation, and a symbol doesn't. So `ri-0+` is spelled `ri0+`.
+  A sign with punctuation before it, as in `ri-(∅)`, is spelled too.
 - Saving replaces pages of the same name, one at a time. Higher-numbered pages from an earlier run
   are left alone, with a warning if they're of the same kind, study or practice.
 - Saving isn't all or nothing. A run that's stopped leaves whole pages, some new and some old, and
@@ -77,7 +78,8 @@ On a practice page, rules 1 to 5 hold with each blank standing in for its answer
 - A blank's number comes right after its line, before any closing punctuation. A row grows taller
   only in the tiers where it has a blank.
 - Beside a blank, `ʼ` counts as punctuation, as it does in a link's name. A symbol keeps any marks
-  that combine with it, so an emoji is never cut in two. The zero suffix `-∅` is never hidden.
+  that combine with it, so an emoji is never cut in two. The zero suffix `-∅` is never hidden,
+  but `-Ø`, `-ø` and `-0` are, like any letter or digit.
 - Names in `--hide` and `--only` have to match in capitals, and a space beside a comma is part of the
   name. Accents may be typed in either way. If an option is given twice, the last one counts.
 - An unused name in `--only`, or a run with no blank, is refused before any widths are measured, and

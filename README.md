@@ -69,6 +69,10 @@ width.
 saved pages. That's your Quechua line without its joining `-` and `=`, and with one space between
 words, so `"Wasi-kuna-pi=chu?" ni-n.` is spelled `"Wasikunapichu?" nin.`
 
+A zero suffix is left out too. That's a part after a joining mark which is just `∅`, `Ø`, `ø` or `0`,
+with or without punctuation after it. The punctuation stays, so `Hamu-rqa-∅.` is spelled `Hamurqa.`
+A word's first part always stays, as the number `0` does.
+
 A spelling wraps at spaces, and a word that's wider than a line is squeezed. It stays with the
 sentence's first line, and isn't repeated on a later page. It takes room, so pages may end sooner or
 be made taller, but each sentence keeps its lines, breaks, links and markers.
@@ -127,9 +131,10 @@ Proved:
   This covers the drawing too, with or without `--spelling`. The title and the warnings aren't
   hidden, so they can still show an answer.
 - **Spelling.** A spelling is the words of the Quechua line, in order, with one space between them
-  and with nothing taken out but the three hyphens and `=`. A sentence that has a blank in its
-  Quechua has no spelling. `--spelling` doesn't change a sentence's lines or breaks. Wrapping each
-  spelling, and putting it above its own sentence, are only tested.
+  and with just the three hyphens, `=` and the signs of zero suffixes taken out. A sentence that has
+  a blank in its Quechua has no spelling. `--spelling` doesn't change a sentence's lines or breaks.
+  What counts as punctuation after a zero is only tested. So are wrapping each spelling, and putting
+  it above its own sentence.
 - **Breaks.** A line has the width of the page that was asked for, less 112 pixels. The chosen lines
   all fit in that. No breaks that keep both languages in order take fewer lines, and none with as
   many lines cut fewer links. A sentence is refused as too wide only if one part or word is wider

@@ -12,7 +12,9 @@ pub type Names { noun: Noun, spellings: List<Text>, pub readonly keys: List<Text
   claim @keys == @spellings.map(spelling => key_of(spelling))
 
 // Unicode counts the "=" before a clitic as a symbol, and the apostrophe "ʼ" as a letter.
-pub fn is_punctuation(c: Char) -> Bool { c is '=' | 'ʼ' or unicode.category(c).label.starts_with("P") }
+pub fn is_punctuation(c: Char) -> Bool {
+  c is '=' | 'ʼ' or unicode.category(c).label.starts_with("P")
+}
 
 pub fn is_punctuation_or_symbol(c: Char) -> Bool {
   is_punctuation(c) or unicode.is_punctuation_or_symbol(c)

@@ -8,6 +8,23 @@ import ./links
 import ./parts { Part }
 import ./practice { Hiding, Pair }
 
+fn has_only_punctuation(text: Str) -> Bool {
+  claim result == is_all_punctuation(text)
+
+  text.char_list().all(c => links.is_punctuation(c))
+}
+
+// A zero suffix has no sound, so only the punctuation after it is written.
+fn without_zero_sign(suffix: Str) -> Str {
+  claim result.bytes == as_pronounced(suffix)
+
+  for sign in ["∅", "Ø", "ø", "0"] {
+    if suffix.strip_prefix(sign) is some(rest) and has_only_punctuation(rest) { return rest }
+  }
+
+  suffix
+}
+
 // Returns none if any of the Quechua is hidden, since its spelling would give the answer away.
 pub fn spell(shown: [Pair]) -> Text? {
   claim (result is none) == any it in shown { it.form is :blank(_) }
@@ -19,7 +36,7 @@ pub fn spell(shown: [Pair]) -> Text? {
     if at > 0 and not it.is_suffix { spelled.add(" ") }
 
     // A suffix begins with its joining mark, which is always one byte by now.
-    spelled.add(if it.is_suffix { form[1..] } else { form })
+    spelled.add(if it.is_suffix { without_zero_sign(form[1..]) } else { form })
   }
 
   spelled

@@ -5,7 +5,10 @@ spec fn spelling_of(shown: [Pair]) -> [u8] {
   last = shown.last() else return []
   :text(form) = last.form else return []
   before = spelling_of(shown[..shown.size - 1])
-  if last.is_suffix { return before + form.bytes[min(1, form.size)..] }
+  if last.is_suffix {
+    return before + as_pronounced(form.bytes[min(1, form.size)..])
+  }
+
   if shown.size == 1 { form.bytes } else { before + [' '] + form.bytes }
 }
 
