@@ -678,3 +678,17 @@ test "a zero suffix isn't spelled, but keeps its place in the tiers" with scenar
       == `Ka -∅ -n. "Hamu -rqa -Ø?" ri -0 -n =ø 0 wasi -10.`
   })
 }
+
+test "an answer has both brackets of a pair, or neither" with scenarios {
+  source = """
+    quechua: wasi-man ri-n
+    gloss: house-ALL go-3(SG)
+    translation: "(S)he goes (to) (the big) house[s]." ((s)he)
+    """
+  with_tool(() => {
+    expect run_command("--hide gloss,translation --answers", input: source) == CommandResult {
+      stdout: "(1) [1] house [2] ALL [3] go [4] 3(SG) [5] (S)he [6] goes [7] to [8] the [9] big"
+        + " [10] house[s] [11] (s)he\n",
+    }
+  })
+}
