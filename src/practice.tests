@@ -54,6 +54,69 @@ test "punctuation and symbols stay beside a blank, unless they're inside its ans
   expect written(made.view.words) == shown and made.answers == [answer]
 }
 
+// The two brackets are partners if this is the first place where all of their kind are closed.
+fn are_partners(typed: [Text], first: Int, last: Int) -> Bool {
+  (opening, closing) = (typed[first], typed[last])
+  if not (opening + closing is "()" | "[]") { return false }
+  var depth = 0
+  for at in first..=last {
+    depth += Int(typed[at] == opening) - Int(typed[at] == closing)
+    if depth == 0 { return at == last }
+  }
+
+  false
+}
+
+// The stretch has every letter, and has both brackets of each pair or neither.
+fn could_be_answer(typed: [Text], start: Int, end: Int) -> Bool {
+  for first, text in typed {
+    if text is "a" | "ñ" and not (start <= first < end) { return false }
+    for last in first + 1..typed.size {
+      if are_partners(typed, first, last) and (start <= first < end) != (start <= last < end) {
+        return false
+      }
+    }
+  }
+
+  true
+}
+
+test "an answer is the shortest stretch that has every letter and parts no pair of brackets" (
+  size: Count,
+) {
+  var typed: List<Text> = List.filled_by(size, _ => sim.one_of([
+    "(",
+    ")",
+    "[",
+    "]",
+    "(",
+    ")",
+    "[",
+    "]",
+    "…",
+    "\{",
+    "}",
+    "ñ",
+  ]))
+  typed.insert(Sim.below(size + 1), "a")
+  var best = (0, Int(typed.size))
+  for start in 0..typed.size {
+    for end in start + 1..=typed.size {
+      if end - start < best.1 - best.0 and could_be_answer(typed, start, end) {
+        best = (start, end)
+      }
+    }
+  }
+
+  (before, after) = (typed[..best.0].join(""), typed[best.1..].join(""))
+  word = typed.join("")
+  made = exercise_of("a-{word}", "a={word}", word, Hiding { tiers: Tier.all })
+  answer = typed[best.0..best.1].join("")
+  expect made.answers == ["a", answer, "a", answer, answer]
+  expect made.view.tiers()
+    == ["_1 -{before}_2{after}", "_3 ={before}_4{after}", "{before}_5{after}"]
+}
+
 test "what has only punctuation and symbols isn't hidden, and takes no number" {
   emoji = "\u{1f469}\u{200d}\u{1f33e}"
   made = exercise_of("ri-∅", "go-?", "he — {emoji} goes", Hiding { tiers: Tier.all })
@@ -101,9 +164,10 @@ fn Typed.text(self) -> Text { @before + @answer() + @after }
 
 fn any_typed(mark: Str) -> Typed {
   before = mark + sim.one_of(["", "", "¿", "«("])
-  after = sim.one_of(["", "", ",", "?»"])
+  after = sim.one_of(["", "", ",", "?»", ")"])
   if Sim.below(6) == 0 { return Typed { before, core: "", after: "∅" } }
-  Typed { before, core: sim.one_of(["a", "ñan", "tʼa", "go.out", "1,000", "mmmmmm"]), after }
+  core = sim.one_of(["a", "ñan", "tʼa", "go.out", "1,000", "mmmmmm", "(s)he", "a[b.]"])
+  Typed { before, core, after }
 }
 
 // One sentence, and what to hide of it. The model works out which items become blanks.
@@ -181,7 +245,7 @@ test "other answers under the same blanks give the same pages, byte for byte" (
   for edit tier in other.tiers {
     for edit it in tier {
       if it.is_blank {
-        it.core = sim.one_of(["i", "LOC", "1SG.XYZ", "家", "W".repeat(90)])
+        it.core = sim.one_of(["i", "LOC", "1SG.XYZ", "家", "W".repeat(90), "[¿i]t", "3(SG)"])
       }
     }
   }
