@@ -80,6 +80,8 @@ On a practice page, rules 1 to 5 hold with each blank standing in for its answer
 - Beside a blank, `ʼ` counts as punctuation, as it does in a link's name. A symbol keeps any marks
   that combine with it, so an emoji is never cut in two. The zero suffix `-∅` is never hidden,
   but `-Ø`, `-ø` and `-0` are, like any letter or digit.
+- A closing bracket's partner is the nearest unclosed one of its kind in the same part, gloss or
+  word. An answer never has just one of a pair, even if pairs cross, so `[(a]b)` is hidden whole.
 - Names in `--hide` and `--only` have to match in capitals, and a space beside a comma is part of the
   name. Accents may be typed in either way. If an option is given twice, the last one counts.
 - An unused name in `--only`, or a run with no blank, is refused before any widths are measured, and

@@ -91,6 +91,9 @@ the answer away. The other sentences are.
   Punctuation and symbols at either end stay beside the blank, and what has nothing else, such as a
   dash, isn't hidden. Numbers start at 1 in each sentence, and run through its parts, then its
   glosses, then its translation.
+- A round or square bracket at either end is hidden too if its partner is in the answer, and so is
+  anything between it and the answer. So `(s)he` and `3(SG)` are whole answers, while both brackets
+  of `(to)` stay beside the blank.
 - `--only` picks the parts whose gloss uses any of the abbreviations that you list, as the key reads
   them. So `PL` picks `3PL`, and `1` picks `1.POSS` but not `1,000`. In the hidden tiers, only those
   parts, their whole glosses and the words linked to them become blanks.
@@ -124,8 +127,8 @@ Proved:
 - **Blanks.** Writing each answer in the blank with its number gives back the sentence's parts,
   glosses and words. The numbers count up from 1 through the three tiers, with one answer for each.
   Just what `--hide` and `--only` ask for becomes a blank, if an answer is found in it. Finding a
-  gloss's abbreviations is only tested. So is finding the answer: that all of it is hidden, and only
-  punctuation and symbols are left beside the blank.
+  gloss's abbreviations is only tested. So is finding the answer: that all of it is hidden, with its
+  brackets' partners, and only punctuation and symbols are left beside the blank.
 - **What's under a blank can't be told from the page.** Two lessons that differ only in what's under
   the same blanks give the same pages, byte for byte, if their links were typed in the same order.
   This covers the drawing too, with or without `--spelling`. The title and the warnings aren't
