@@ -692,3 +692,19 @@ test "an answer has both brackets of a pair, or neither" with scenarios {
     }
   })
 }
+
+test "one word is split twice before a second word is split" with scenarios {
+  source = """
+    quechua: Wasi-cha-yki-kuna-manta=m hamu-chka-ni.
+    gloss: house-DIM-2SG.POSS-PL-ABL=DIR come-PROG-1SG
+    translation: I am coming from your little houses.
+    links: wasi kuna > houses; cha > little; yki > your; manta > from
+    links: hamu > coming; chka > am coming; ni > I
+    """
+  with_tool(() => {
+    expect run_command("--width 380 --out pages", input: source)
+      == CommandResult { stdout: "Saved 1 page with 3 lines. Breaks cut 5 of 9 links.\n" }
+    rows = saved_page("page-001").rows().map(row => row.texts(:form).join(" "))
+    expect rows.any(row => row.contains("hamu -chka -ni."))
+  })
+}
