@@ -71,12 +71,23 @@ fn unused_widths(widths: [Int], deal: [Int], lines: Int) -> List<Int> {
 
 data Sample { parts: List<Int>, words: List<Int>, links: List<(Int, Int)>, suffixes: List<Size> }
 
+// Returns the positions of each word's parts.
+fn Sample.quechua_words(self) -> List<List<Int>> {
+  var words = List<List<Int>>()
+  for index in 0..@parts.size {
+    if @suffixes.has(index) { words[words.size - 1].push(index) } else { words.push([index]) }
+  }
+
+  words
+}
+
 // Returns the lines, cut links, split words and raggedness, or none if a line is too wide.
 fn Sample.judge(self, lines: Int, part_lines: [Int], word_lines: [Int]) -> List<Int>? {
   unused = unused_widths(@parts, part_lines, lines) + unused_widths(@words, word_lines, lines)
   if unused.any(width => width < 0) { return none }
   cut = @links.count(link => part_lines[link.0] != word_lines[link.1])
-  split = @suffixes.count(index => part_lines[index] != part_lines[index - 1])
+  split =
+    @quechua_words().count(word => word.any(index => part_lines[index] != part_lines[word[0]]))
   verdict: List<Int> = [lines, cut, split, unused.sum(width => width * width)]
   verdict
 }
@@ -96,6 +107,19 @@ fn Sample.best_verdict(self) -> List<Int> {
   verdicts.sorted()[0]
 }
 
+fn Sample.expect_best_lines(self) {
+  lines = choose_lines(shape_of(@parts, @words, @links, @suffixes))
+  var part_lines = List<Int>(), word_lines = List<Int>()
+  for number, line in lines {
+    expect line.start == Break { part: part_lines.size, word: word_lines.size }
+    part_lines.grow_to(line.end.part, number)
+    word_lines.grow_to(line.end.word, number)
+  }
+
+  expect part_lines.size == @parts.size and word_lines.size == @words.size
+  expect @judge(lines.size, part_lines, word_lines) == @best_verdict()
+}
+
 type FewItems = Int where 1 <= it <= 6
 
 test "no way of dealing out the items is better" (part_count: FewItems, word_count: FewItems) {
@@ -110,14 +134,23 @@ test "no way of dealing out the items is better" (part_count: FewItems, word_cou
     if Sim.below(2) == 0 { sample.suffixes.push(index) }
   }
 
-  lines = choose_lines(shape_of(sample.parts, sample.words, sample.links, sample.suffixes))
-  var part_lines = List<Int>(), word_lines = List<Int>()
-  for number, line in lines {
-    expect line.start == Break { part: part_lines.size, word: word_lines.size }
-    part_lines.grow_to(line.end.part, number)
-    word_lines.grow_to(line.end.word, number)
+  sample.expect_best_lines()
+}
+
+// Here the Quechua often takes three lines or more, so there are many ties, and a word can be
+// broken twice.
+test "no way of dealing out two long words is better" (first_size: FewItems) {
+  part_count = first_size + 2 + Sim.below(2)
+  var sample = Sample {
+    parts: List.filled_by(part_count, _ => 2 + Sim.below(4)),
+    words: [1 + Sim.below(7)],
+    links: List.filled_by(Sim.below(3), _ => (Sim.below(part_count), 0)),
+    suffixes: [],
   }
 
-  expect part_lines.size == part_count and word_lines.size == word_count
-  expect sample.judge(lines.size, part_lines, word_lines) == sample.best_verdict()
+  for index in 1..part_count {
+    if index != first_size { sample.suffixes.push(index) }
+  }
+
+  sample.expect_best_lines()
 }
