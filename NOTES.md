@@ -35,7 +35,8 @@ On a practice page, rules 1 to 5 hold with each blank standing in for its answer
 - A link is one word part with one word of the translation. Two parts that are both joined to three
   words make six links, though they're drawn as one bundle.
 - Among breaks that tie on lines and cut links, the fewest split Quechua words win, then the most
-  evenly filled lines, and then the fuller earlier line.
+  evenly filled lines, and then the fuller earlier line. A word counts once, however many breaks
+  fall inside it.
 - A page has margins of 40 pixels, and sentence numbers hang in a gutter of 32, so a line is 112
   pixels narrower than the page. Only sentence and page numbering goes into the margins.
 - A part or a word that's wider than a line is a mistake, which says how much wider the page has to

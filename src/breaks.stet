@@ -144,9 +144,11 @@ fn best_plan(shape: Shape, counts: [List<Size>], plans: [List<Plan>], start: Bre
 
   last_part = reach(shape.parts, start.part, shape.line_width)
   last_word = reach(shape.words, start.word, shape.line_width)
-  var best: Plan? = none
+  var best: Plan? = none, begins_word = false
   for end_part in start.part..last_part + 1 {
-    splits_word = end_part > start.part and shape.suffixes.has(end_part)
+    // A split word counts only on the line where it begins, however many breaks fall inside it.
+    if end_part > start.part and not shape.suffixes.has(end_part - 1) { begins_word = true }
+    splits_word = begins_word and shape.suffixes.has(end_part)
     ragged_parts = raggedness(shape.parts, start.part, end_part, shape.line_width)
     for end_word in start.word..last_word + 1 {
       invariant is_best_so_far(shape, plans, start, best, end_part, end_word)
