@@ -708,3 +708,13 @@ test "one word is split twice before a second word is split" with scenarios {
     expect rows.any(row => row.contains("hamu -chka -ni."))
   })
 }
+
+test "both of the summary's counts of links are grouped in threes" with scenarios {
+  (quechua, feeds) = (" mikhuchikunayay".repeat(33), " feed".repeat(33))
+  all = List.filled_by(33, at => "#{at + 1}").join(" ")
+  source = "quechua:{quechua}\ngloss:{feeds}\ntranslation:{feeds}\nlinks: {all} > {all}\n"
+  with_tool(() => {
+    expect run_command("--width 300 --height 10000 --out pages", input: source)
+      == CommandResult { stdout: "Saved 1 page with 33 lines. Breaks cut 1,056 of 1,089 links.\n" }
+  })
+}
