@@ -118,7 +118,8 @@ fn summary(source: lesson.Lesson, sentences: [Spaced], page_count: Int, blank_co
   links = source.sentences.sum(sentence => sentence.links.size).with_noun("link", "links")
   lines = sentences.sum(sentence => sentence.rows.size).with_noun("line", "lines")
   blanks = if blank_count > 0 { " and {blank_count.with_noun("blank", "blanks")}" } else { "" }
-  "Saved {page_count.with_noun("page", "pages")} with {lines}{blanks}. Breaks cut {cut} of {links}."
+  saved = page_count.with_noun("page", "pages")
+  "Saved {saved} with {lines}{blanks}. Breaks cut {cut.with_commas()} of {links}."
 }
 
 fn run(options: Options) {
