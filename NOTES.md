@@ -1,9 +1,9 @@
 # Notes
 
 ## Open questions about the spec
-- What should `--spelling` show of a sentence that has a blank in its Quechua? Spelled out, it would
-  give the answer away, against rule 7. So for now that sentence gets no spelling, and no warning.
-  Every other sentence is spelled, on practice pages too. It could instead be spelled with gaps.
+- Should the two messages about mismatched counts group their second count, as the summary does? They
+  say, for example, "the Quechua has 1,001 words, but the gloss has 1000". The ticket that mended the
+  summary kept every other answer as it was, so they're unchanged.
 
 ## Rules that must always hold
 1. Every word part stands directly above its own gloss.

@@ -78,7 +78,7 @@ sentence's first line, and isn't repeated on a later page. It takes room, so pag
 be made taller, but each sentence keeps its lines, breaks, links and markers.
 
 On a practice page, a sentence that has a blank in its Quechua isn't spelled, since that would give
-the answer away. The other sentences are.
+the answer away. There's no warning of that, and the other sentences are spelled.
 
 ## Practicing
 
