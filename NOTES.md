@@ -1,9 +1,7 @@
 # Notes
 
 ## Open questions about the spec
-- Should the two messages about mismatched counts group their second count, as the summary does? They
-  say, for example, "the Quechua has 1,001 words, but the gloss has 1000". The ticket that mended the
-  summary kept every other answer as it was, so they're unchanged.
+None.
 
 ## Rules that must always hold
 1. Every word part stands directly above its own gloss.
@@ -42,6 +40,8 @@ On a practice page, rules 1 to 5 hold with each blank standing in for its answer
 - A part or a word that's wider than a line is a mistake, which says how much wider the page has to
   be. A word is at least 18 pixels wide for each bundle that ends on it, to leave room for markers.
   On a practice page only what's shown is measured, but the message quotes what was typed.
+- The two messages about mismatched counts group only their first count in threes, as in "the
+  Quechua has 1,001 words, but the gloss has 1000".
 - A message quotes a Quechua word or a gloss with `-`, whichever hyphen it was typed with.
 - Warnings come in the order of their lines, and from left to right within a line. One about marks
   has the gloss's line number, and one about an abbreviation has the Quechua line's. A lesson with
