@@ -1,11 +1,39 @@
 // These tests run the real main on a simulated machine.
 import server/scenarios { CommandResult, read_file, run_command, write_file }
-import ./pictures
+import ./pictures { Picture }
 
 const house = "quechua: wasi-pi\ngloss: house-LOC\ntranslation: at home\nlinks: pi > at\n"
 
+const houses = """
+  quechua: wasi-kuna-pi
+  gloss: house-PL-LOC
+  translation: in the houses
+  links: wasi kuna > houses; pi > in
+
+  """
+
+// The machine starts with `house` in the file "in".
 fn with_tool(scene: fn()) {
   scenarios.run(main, autostart: false, files: [("in", house)], scene)
+}
+
+fn save_lesson(source: Str) -> CommandResult { run_command("--out pages", input: source) }
+
+fn saved_page(name: Str) -> Picture {
+  pictures.read(read_file("pages/{name}.svg") else panic("{name} wasn't saved"))
+}
+
+fn saved_names() -> List<Text> {
+  ["page-001.svg", "page-002.svg", "practice-001.svg", "practice-002.svg"]
+    .map(name => copy name)
+    .filter(name => read_file("pages/{name}") is not none)
+}
+
+// The command has to exit with 2, and print and save nothing. This returns its message.
+fn refusal_of(arguments: Str, source: Str) -> Text {
+  result = run_command(arguments, input: source)
+  expect result.exit_code == 2 and result.stdout == "" and saved_names().is_empty()
+  result.stderr
 }
 
 test "a lesson is drawn from a file or from standard input" with scenarios {
@@ -22,9 +50,8 @@ test "a line may fill the page up to its margin, and no further" with scenarios 
     // The first part takes 22 pixels and each suffix 30, which makes the 682 of an A4 line.
     word = "a{"-a".repeat(22)}"
     source = "quechua: {word}\ngloss: {word}\ntranslation: w"
-    expect run_command("-o pages", input: source).exit_code == 0
-    for svg in [run_command("", input: source).stdout, read_file("pages/page-001.svg") else ""] {
-      page = pictures.read(svg)
+    expect save_lesson(source).exit_code == 0
+    for page in [pictures.read(run_command("", input: source).stdout), saved_page("page-001")] {
       expect page.width == 794.0 and page.rows().size == 1
       expect page.only(:cell).last()?.area.right == 754.0
     }
@@ -41,8 +68,6 @@ test "mismatched counts are reported, and nothing is drawn" with scenarios {
     }
   })
 }
-
-fn save_lesson(source: Str) -> CommandResult { run_command("--out pages", input: source) }
 
 test "a pasted hyphen divides a word, so a missing gloss is reported" with scenarios {
   with_tool(() => {
@@ -81,7 +106,7 @@ test "a translation keeps its pasted hyphen, which a link needn't repeat" with s
       """
     expect save_lesson(source)
       == CommandResult { stdout: "Saved 1 page with 1 line. Breaks cut 0 of 4 links.\n" }
-    expect (read_file("pages/page-001.svg") else "").contains(">well\u{2011}known</text>")
+    expect saved_page("page-001").texts(:translation).has("well\u{2011}known")
   })
 }
 
@@ -150,7 +175,7 @@ test "swapped glosses get a warning, and the page is still saved" with scenarios
       stderr: "<stdin>:2: warning: the marks in \"wasi=m-pi\" and its gloss \"house-LOC=DIR\" differ\n",
     }
 
-    page = pictures.read(read_file("pages/page-001.svg") else "")
+    page = saved_page("page-001")
     expect page.texts(:form) == ["wasi", "=m", "-pi"]
     expect page.texts(:gloss) == ["house", "-LOC", "=DIR"]
   })
@@ -180,7 +205,7 @@ test "a number in a gloss puts no person in the key" with scenarios {
       """
     expect save_lesson(source)
       == CommandResult { stdout: "Saved 1 page with 1 line. Breaks cut 0 of 5 links.\n" }
-    page = pictures.read(read_file("pages/page-001.svg") else "")
+    page = saved_page("page-001")
     expect page.texts(:abbreviation) == ["LOC", "PL"]
   })
 }
@@ -196,7 +221,7 @@ test "an abbreviation has its meaning, however its accent was typed" with scenar
       """
     expect save_lesson(source)
       == CommandResult { stdout: "Saved 1 page with 1 line. Breaks cut 0 of 2 links.\n" }
-    page = pictures.read(read_file("pages/page-001.svg") else "")
+    page = saved_page("page-001")
     expect page.texts(:abbreviation) == ["\u{c9}NF"]
     expect page.texts(:note) == ["(1)", "Abbreviations", "énfasis"]
   })
@@ -229,7 +254,7 @@ test "pages are saved in a new folder, and summed up" with scenarios {
 test "saved pages are A4, and a printed page holds the whole lesson" with scenarios {
   with_tool(() => {
     expect run_command("in -o pages").exit_code == 0
-    saved = pictures.read(read_file("pages/page-001.svg") else "")
+    saved = saved_page("page-001")
     expect (saved.width, saved.height) == (794.0, 1123.0)
     expect pictures.read(run_command("", input: house.repeat(100)).stdout).rows().size == 100
   })
@@ -239,14 +264,14 @@ test "a lesson with a mistake leaves the earlier pages as they were" with scenar
   with_tool(() => {
     expect run_command("in -o pages").exit_code == 0
     before = read_file("pages/page-001.svg")
-    expect run_command("-o pages", input: "{house}quechua: kan").exit_code == 1
+    expect save_lesson("{house}quechua: kan").exit_code == 1
     expect before is not none and read_file("pages/page-001.svg") == before
   })
 }
 
 test "pages that are left from a longer lesson are kept, with a warning" with scenarios {
   with_tool(() => {
-    expect run_command("-o pages", input: house.repeat(9)).exit_code == 0
+    expect save_lesson(house.repeat(9)).exit_code == 0
     expect run_command("in -o pages").stderr
       == "wordparts: warning: the pages from page-002.svg on are left from an earlier run\n"
     expect read_file("pages/page-002.svg") is not none
@@ -301,20 +326,6 @@ test "no page is saved if a later one would overwrite the lesson" with scenarios
   })
 }
 
-const houses = """
-  quechua: wasi-kuna-pi
-  gloss: house-PL-LOC
-  translation: in the houses
-  links: wasi kuna > houses; pi > in
-
-  """
-
-fn saved_names() -> List<Text> {
-  ["page-001.svg", "page-002.svg", "practice-001.svg", "practice-002.svg"]
-    .map(name => copy name)
-    .filter(name => read_file("pages/{name}") is not none)
-}
-
 test "a practice page is saved under its own name, and its blanks are counted" with scenarios {
   with_tool(() => {
     expect run_command("--hide gloss --out pages", input: houses) == CommandResult {
@@ -322,7 +333,7 @@ test "a practice page is saved under its own name, and its blanks are counted" w
     }
 
     expect saved_names() == ["practice-001.svg"]
-    page = pictures.read(read_file("pages/practice-001.svg") else "")
+    page = saved_page("practice-001")
     expect page.only(:blank).size == 3 and page.texts(:note) == ["(1)"]
   })
 }
@@ -369,13 +380,6 @@ test "saving one kind of page never touches or warns about the other" with scena
     expect run_command("{own}-001.svg -o .{options}")
       == CommandResult { exit_code: 2, stderr: "wordparts: a page would overwrite the lesson\n" }
   })
-}
-
-// The command has to exit with 2, and print and save nothing. This returns its message.
-fn refusal_of(arguments: Str, source: Str) -> Text {
-  result = run_command(arguments, input: source)
-  expect result.exit_code == 2 and result.stdout == "" and saved_names().is_empty()
-  result.stderr
 }
 
 test "an empty or unknown tier is refused, even before the lesson's mistakes" with scenarios {
@@ -503,7 +507,7 @@ test "answers come with the usual warnings, whatever the page's width" with scen
 
 test "a lesson's mistakes come before an unused name" with scenarios {
   with_tool(() => {
-    source = "quechua: wasi-kuna-pi\ngloss: house-LOC\ntranslation: in the houses\n"
+    source = houses.replace("-PL", "")
     expect run_command("--hide gloss --only LCO --answers", input: source) == CommandResult {
       exit_code: 1,
       stderr: "<stdin>:2: \"wasi-kuna-pi\" has 3 parts, but its gloss \"house-LOC\" has 2\n",
@@ -518,10 +522,6 @@ test "--answers is refused without --hide, with --out or with no blank" with sce
     expect refusal_of("--hide gloss --answers", "quechua: a\ngloss: ?\ntranslation: w")
       .contains("no blanks")
   })
-}
-
-fn saved_page(name: Str) -> pictures.Picture {
-  pictures.read(read_file("pages/{name}.svg") else panic("{name} wasn't saved"))
 }
 
 test "a sentence is spelled out once, on a saved or a printed page" with scenarios {
@@ -607,7 +607,7 @@ test "--spelling changes no answer or mistake" with scenarios {
   with_tool(() => {
     expect run_command("--spelling --hide translation --answers", input: houses)
       == CommandResult { stdout: "(1) [1] in [2] the [3] houses\n" }
-    source = "quechua: wasi-kuna-pi\ngloss: house-LOC\ntranslation: in the houses\n"
+    source = houses.replace("-PL", "")
     expect run_command("--spelling", input: source) == CommandResult {
       exit_code: 1,
       stderr: "<stdin>:2: \"wasi-kuna-pi\" has 3 parts, but its gloss \"house-LOC\" has 2\n",
