@@ -1,10 +1,11 @@
-// These tests run the real main on a simulated machine.
+// Runs the real main on a simulated machine. The tests in command/ use these helpers too, and have
+// a file for each subject.
 import server/scenarios { CommandResult, read_file, run_command, write_file }
 import ./pictures { Picture }
 
-const house = "quechua: wasi-pi\ngloss: house-LOC\ntranslation: at home\nlinks: pi > at\n"
+pub const house = "quechua: wasi-pi\ngloss: house-LOC\ntranslation: at home\nlinks: pi > at\n"
 
-const houses = """
+pub const houses = """
   quechua: wasi-kuna-pi
   gloss: house-PL-LOC
   translation: in the houses
@@ -13,24 +14,24 @@ const houses = """
   """
 
 // The machine starts with `house` in the file "in".
-fn with_tool(scene: fn()) {
+pub fn with_tool(scene: fn()) {
   scenarios.run(main, autostart: false, files: [("in", house)], scene)
 }
 
-fn save_lesson(source: Str) -> CommandResult { run_command("--out pages", input: source) }
+pub fn save_lesson(source: Str) -> CommandResult { run_command("--out pages", input: source) }
 
-fn saved_page(name: Str) -> Picture {
+pub fn saved_page(name: Str) -> Picture {
   pictures.read(read_file("pages/{name}.svg") else panic("{name} wasn't saved"))
 }
 
-fn saved_names() -> List<Text> {
+pub fn saved_names() -> List<Text> {
   ["page-001.svg", "page-002.svg", "practice-001.svg", "practice-002.svg"]
     .map(name => copy name)
     .filter(name => read_file("pages/{name}") is not none)
 }
 
 // The command has to exit with 2, and print and save nothing. This returns its message.
-fn refusal_of(arguments: Str, source: Str) -> Text {
+pub fn refusal_of(arguments: Str, source: Str) -> Text {
   result = run_command(arguments, input: source)
   expect result.exit_code == 2 and result.stdout == "" and saved_names().is_empty()
   result.stderr
@@ -42,89 +43,6 @@ test "a lesson is drawn from a file or from standard input" with scenarios {
     expect result.exit_code == 0 and result.stdout.starts_with("<svg ")
     expect result.stdout.contains(">-pi</text>") and result.stdout.contains(">-LOC</text>")
     expect run_command("", input: house) == result
-  })
-}
-
-test "a line may fill the page up to its margin, and no further" with scenarios {
-  with_tool(() => {
-    // The first part takes 22 pixels and each suffix 30, which makes the 682 of an A4 line.
-    word = "a{"-a".repeat(22)}"
-    source = "quechua: {word}\ngloss: {word}\ntranslation: w"
-    expect save_lesson(source).exit_code == 0
-    for page in [pictures.read(run_command("", input: source).stdout), saved_page("page-001")] {
-      expect page.width == 794.0 and page.rows().size == 1
-      expect page.only(:cell).last()?.area.right == 754.0
-    }
-
-    expect pictures.read(run_command("--width 793", input: source).stdout).rows().size == 2
-  })
-}
-
-test "mismatched counts are reported, and nothing is drawn" with scenarios {
-  with_tool(() => {
-    expect run_command("", input: house + house.replace("-LOC", "")) == CommandResult {
-      exit_code: 1,
-      stderr: "<stdin>:6: \"wasi-pi\" has 2 parts, but its gloss \"house\" has 1\n",
-    }
-  })
-}
-
-test "a pasted hyphen divides a word, so a missing gloss is reported" with scenarios {
-  with_tool(() => {
-    source = """
-      quechua: wasi\u{2011}kuna\u{2011}pi
-      gloss: house\u{2011}LOC
-      translation: in the houses
-      """
-    expect save_lesson(source) == CommandResult {
-      exit_code: 1,
-      stderr: "<stdin>:2: \"wasi-kuna-pi\" has 3 parts, but its gloss \"house-LOC\" has 2\n",
-    }
-  })
-}
-
-test "parts that are joined by pasted hyphens can be linked" with scenarios {
-  with_tool(() => {
-    source = """
-      quechua: wasi\u{2011}kuna\u{2010}pi
-      gloss: house-PL\u{2011}LOC
-      translation: in the houses
-      links: wasi \u{2011}kuna > houses; -pi > in
-      """
-    expect save_lesson(source)
-      == CommandResult { stdout: "Saved 1 page with 1 line. Breaks cut 0 of 3 links.\n" }
-  })
-}
-
-test "a translation keeps its pasted hyphen, which a link needn't repeat" with scenarios {
-  with_tool(() => {
-    source = """
-      quechua: riqsi-sqa wasi-pi
-      gloss: know-PTCP house-LOC
-      translation: in the well\u{2011}known house
-      links: riqsi sqa > well-known; wasi > house; pi > in
-      """
-    expect save_lesson(source)
-      == CommandResult { stdout: "Saved 1 page with 1 line. Breaks cut 0 of 4 links.\n" }
-    expect saved_page("page-001").texts(:translation).has("well\u{2011}known")
-  })
-}
-
-test "other dashes don't divide a word" with scenarios {
-  word = "wasi{each("–", "—", "\u{2012}", "\u{2212}")}kuna"
-  with_tool(() => {
-    expect save_lesson("quechua: {word}\ngloss: house-PL\ntranslation: houses\n") == CommandResult {
-      exit_code: 1,
-      stderr: "<stdin>:2: \"{word}\" has 1 part, but its gloss \"house-PL\" has 2\n",
-    }
-  })
-}
-
-test "a file that isn't UTF-8 is reported by line" with scenarios {
-  with_tool(() => {
-    write_file("latin", concat([house, "quechua: ", [0xf1], "an\n"]))
-    expect run_command("latin")
-      == CommandResult { exit_code: 1, stderr: "latin:5: the file isn't in UTF-8\n" }
   })
 }
 
@@ -147,100 +65,6 @@ test "--help prints the usage" with scenarios {
   })
 }
 
-test "the learner's text can't become markup" with scenarios {
-  with_tool(() => {
-    expect run_command("", input: "title: <b>&\n{house}").stdout.contains(">&lt;b&gt;&amp;</text>")
-  })
-}
-
-test "an undefined abbreviation gets one warning, and the page is still drawn" with scenarios {
-  with_tool(() => {
-    result = run_command("", input: house + house.replace("LOC", "INE").repeat(2))
-    expect result.exit_code == 0 and result.stdout.contains(">INE</text>")
-    expect result.stderr
-      == "<stdin>:5: warning: INE isn't defined, so add \"abbreviation: INE = MEANING\"\n"
-  })
-}
-
-test "swapped glosses get a warning, and the page is still saved" with scenarios {
-  with_tool(() => {
-    source = """
-      quechua: wasi=m-pi
-      gloss: house-LOC=DIR
-      translation: in the house
-      links: wasi > house
-      """
-    expect save_lesson(source) == CommandResult {
-      stdout: "Saved 1 page with 1 line. Breaks cut 0 of 1 link.\n",
-      stderr: "<stdin>:2: warning: the marks in \"wasi=m-pi\" and its gloss \"house-LOC=DIR\" differ\n",
-    }
-
-    page = saved_page("page-001")
-    expect page.texts(:form) == ["wasi", "=m", "-pi"]
-    expect page.texts(:gloss) == ["house", "-LOC", "=DIR"]
-  })
-}
-
-test "a lesson with a mistake gets no warnings" with scenarios {
-  (line, mistake) = each(
-    ("translation: home\nlinks: pi > at", "4: there's no word \"at\""),
-    (
-      "translation: {"W".repeat(46)}",
-      "1: \"{"W".repeat(46)}\" needs a page that's 13 pixels wider",
-    ),
-  )
-  with_tool(() => {
-    expect save_lesson("quechua: wasi=pi\ngloss: house-INE\n{line}")
-      == CommandResult { exit_code: 1, stderr: "<stdin>:{mistake}\n" }
-  })
-}
-
-test "a number in a gloss puts no person in the key" with scenarios {
-  with_tool(() => {
-    source = """
-      quechua: waranqa wasi-kuna-pi
-      gloss: 1,000 house-PL-LOC
-      translation: in a thousand houses
-      links: waranqa > a thousand; wasi kuna > houses; pi > in
-      """
-    expect save_lesson(source)
-      == CommandResult { stdout: "Saved 1 page with 1 line. Breaks cut 0 of 5 links.\n" }
-    page = saved_page("page-001")
-    expect page.texts(:abbreviation) == ["LOC", "PL"]
-  })
-}
-
-test "an abbreviation has its meaning, however its accent was typed" with scenarios {
-  with_tool(() => {
-    source = """
-      abbreviation: \u{c9}NF = énfasis
-      quechua: pay=puni kunan=puni
-      gloss: ella=E\u{301}NF ahora=\u{c9}NF
-      translation: ella misma, ahora mismo
-      links: puni#1 > misma; puni#2 > mismo
-      """
-    expect save_lesson(source)
-      == CommandResult { stdout: "Saved 1 page with 1 line. Breaks cut 0 of 2 links.\n" }
-    page = saved_page("page-001")
-    expect page.texts(:abbreviation) == ["\u{c9}NF"]
-    expect page.texts(:note) == ["(1)", "Abbreviations", "énfasis"]
-  })
-}
-
-test "an abbreviation can't be defined again with its accent typed another way" with scenarios {
-  with_tool(() => {
-    source = """
-      abbreviation: \u{c9}NF = énfasis
-      abbreviation: E\u{301}NF = enfático
-      quechua: pay=puni
-      gloss: ella=\u{c9}NF
-      translation: ella misma
-      """
-    expect save_lesson(source)
-      == CommandResult { exit_code: 1, stderr: "<stdin>:2: \u{c9}NF is already defined\n" }
-  })
-}
-
 test "pages are saved in a new folder, and summed up" with scenarios {
   with_tool(() => {
     split = "quechua: mmmmmmmm-mmmmmmmm\ngloss: a-b\ntranslation: w\nlinks: #1 #2 > w\n"
@@ -248,15 +72,6 @@ test "pages are saved in a new folder, and summed up" with scenarios {
       == CommandResult { stdout: "Saved 3 pages with 3 lines. Breaks cut 1 of 3 links.\n" }
     expect (read_file("new/pages/page-003.svg") else "").contains(">wasi</text>")
     expect read_file("new/pages/page-004.svg") is none
-  })
-}
-
-test "saved pages are A4, and a printed page holds the whole lesson" with scenarios {
-  with_tool(() => {
-    expect run_command("in -o pages").exit_code == 0
-    saved = saved_page("page-001")
-    expect (saved.width, saved.height) == (794.0, 1123.0)
-    expect pictures.read(run_command("", input: house.repeat(100)).stdout).rows().size == 100
   })
 }
 
@@ -615,55 +430,6 @@ test "--spelling changes no answer or mistake" with scenarios {
   })
 }
 
-test "a name with a hyphen counts the suffixes, and not a clitic that's spelled alike"
-    with scenarios {
-  source = """
-    quechua: mana=n hamu-n=chu wasi-n-man
-    gloss: not=DIR come-3=NEG house-3.POSS-ALL
-    translation: she does not come to his house
-    links: -n#1 > she; -n#2 > his
-    """
-  with_tool(() => {
-    expect run_command("--hide translation --only POSS,DIR --answers", input: source)
-      == CommandResult { stdout: "(1) [1] his\n" }
-  })
-}
-
-test "a name needs no number if only one part has its mark" with scenarios {
-  source = """
-    quechua: Mana=n hamu-n=chu ni-ni.
-    gloss: not=DIR come-3=NEG say-1SG
-    translation: I say she surely does not come.
-    links: =n > surely; \u{2011}n > she; n#2 > does; -chu > not; -ni > I; ni#1 > say
-    """
-  with_tool(() => {
-    expect run_command("--hide translation --only 3,SG,NEG --answers", input: source)
-      == CommandResult { stdout: "(1) [1] I [2] she [3] does [4] not\n" }
-  })
-}
-
-test "a comment ends with its line, whichever ending that has" with scenarios {
-  source = "quechua: wasi\ngloss: house\ntranslation: house\n"
-    + "# pasted\rquechua: allqu\rgloss: dog\rtranslation: dog\r"
-    + "# pasted\u{2028}quechua: misi\u{2028}gloss: cat\u{2028}translation: cat\u{2028}"
-    + "quechua: atuq\u{2029}gloss: fox\u{2029}translation: fox\u{2029}"
-    + "# pasted\u{85}quechua: urpi\u{85}gloss: dove\u{85}translation: dove\u{85}"
-  with_tool(() => {
-    expect run_command("--hide translation --answers", input: source) == CommandResult {
-      stdout: "(1) [1] house\n(2) [1] dog\n(3) [1] cat\n(4) [1] fox\n(5) [1] dove\n",
-    }
-  })
-}
-
-test "every line ending counts once in a line number" with scenarios {
-  source = "# pasted\r\nquechua: mana=n hamu-n=chu\rgloss: not=DIR come-3=NEG\u{2028}"
-    + "translation: she does not come\r\nlinks: =n#2 > she\n"
-  with_tool(() => {
-    expect save_lesson(source)
-      == CommandResult { exit_code: 1, stderr: "<stdin>:5: there's no part \"=n#2\"\n" }
-  })
-}
-
 test "a zero suffix isn't spelled, but keeps its place in the tiers" with scenarios {
   source = """
     quechua: Ka-∅-n. "Hamu-rqa-Ø?" ri-0-n=ø 0 wasi-10.
@@ -690,22 +456,6 @@ test "an answer has both brackets of a pair, or neither" with scenarios {
       stdout: "(1) [1] house [2] ALL [3] go [4] 3(SG) [5] (S)he [6] goes [7] to [8] the [9] big"
         + " [10] house[s] [11] (s)he\n",
     }
-  })
-}
-
-test "one word is split twice before a second word is split" with scenarios {
-  source = """
-    quechua: Wasi-cha-yki-kuna-manta=m hamu-chka-ni.
-    gloss: house-DIM-2SG.POSS-PL-ABL=DIR come-PROG-1SG
-    translation: I am coming from your little houses.
-    links: wasi kuna > houses; cha > little; yki > your; manta > from
-    links: hamu > coming; chka > am coming; ni > I
-    """
-  with_tool(() => {
-    expect run_command("--width 380 --out pages", input: source)
-      == CommandResult { stdout: "Saved 1 page with 3 lines. Breaks cut 5 of 9 links.\n" }
-    rows = saved_page("page-001").rows().map(row => row.texts(:form).join(" "))
-    expect rows.any(row => row.contains("hamu -chka -ni."))
   })
 }
 
