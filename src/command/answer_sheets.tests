@@ -15,6 +15,21 @@ test "answers are printed without the punctuation around them" with scenarios {
   })
 }
 
+test "ʼ is left out of an answer, but is a letter in an abbreviation" with scenarios {
+  source = """
+    quechua: wayna-kuna-q
+    gloss: boy-PLʼ-GEN
+    translation: the boysʼ
+    links: wayna > boys
+    """
+  with_tool(() => {
+    expect run_command("--hide gloss,translation --answers", input: source) == CommandResult {
+      stdout: "(1) [1] boy [2] PL [3] GEN [4] the [5] boys\n",
+      stderr: "<stdin>:1: warning: PLʼ isn't defined, so add \"abbreviation: PLʼ = MEANING\"\n",
+    }
+  })
+}
+
 test "an answer has both brackets of a pair, or neither" with scenarios {
   source = """
     quechua: wasi-man ri-n

@@ -1,5 +1,5 @@
 // Tests how the command looks up the names in a lesson's links.
-import server/scenarios { CommandResult, run_command }
+import server/scenarios { CommandResult, run_command, write_file }
 import ../main { save_lesson, saved_page, with_tool }
 
 test "parts that are joined by pasted hyphens can be linked" with scenarios {
@@ -53,5 +53,57 @@ test "a name needs no number if only one part has its mark" with scenarios {
   with_tool(() => {
     expect run_command("--hide translation --only 3,SG,NEG --answers", input: source)
       == CommandResult { stdout: "(1) [1] I [2] she [3] does [4] not\n" }
+  })
+}
+
+test "a repeated name's advice counts just the parts with its mark" with scenarios {
+  source = """
+    quechua: mana=n hamu-n=chu wasi-n-man
+    gloss: not=DIR come-3=NEG house-3.POSS-ALL
+    translation: she does not come to his house
+    links: -n > she
+    """
+  with_tool(() => {
+    write_file("lesson.txt", source)
+    expect run_command("lesson.txt") == CommandResult {
+      exit_code: 1,
+      stderr: "lesson.txt:4: the part \"-n\" is repeated, so say which, from -n#1 to -n#2\n",
+    }
+  })
+}
+
+test "a mark is ignored if no part of that name has it, and always on a word" with scenarios {
+  source = """
+    quechua: wasi-kuna-pi
+    gloss: house-PL-LOC
+    translation: in the houses
+    links: =pi > -in; -wasi =kuna#1 > =houses
+    """
+  with_tool(() => {
+    expect run_command("--hide translation --only LOC,PL --answers", input: source)
+      == CommandResult { stdout: "(1) [1] in [2] houses\n" }
+  })
+}
+
+test "a name that could be a word or a position is a mistake" with scenarios {
+  source = "quechua: taki-y\ngloss: song-1.POSS\ntranslation: my #1 song\nlinks: y > #1\n"
+  with_tool(() => {
+    expect save_lesson(source) == CommandResult {
+      exit_code: 1,
+      stderr: "<stdin>:4: the word \"#1\" could be \"#1\" or \"my\", so name it in another way\n",
+    }
+  })
+}
+
+test "a mark tells a part that's written with # from a numbered one" with scenarios {
+  source = """
+    quechua: mana=n#1 hamu-n
+    gloss: not=DIR come-3
+    translation: she surely does not come
+    links: -n#1 > she; =n#1 > surely
+    """
+  with_tool(() => {
+    expect run_command("--hide translation --only DIR --answers", input: source)
+      == CommandResult { stdout: "(1) [1] surely\n" }
   })
 }

@@ -73,6 +73,18 @@ test "a run with no blank is refused, unless the lesson has a mistake" with scen
   })
 }
 
+test "a run with no blank is refused before any widths are measured" with scenarios {
+  source = """
+    quechua: michiq
+    gloss: person.who.looks.after.the.llamas.on.the.high.pasture
+    translation: —
+    """
+  with_tool(() => {
+    expect refusal_of("--hide translation --width 300", source)
+      == "wordparts: nothing would be hidden, so there are no blanks to fill in\n"
+  })
+}
+
 test "a drill whose parts are linked to no word makes no blank in the translation" with scenarios {
   with_tool(() => {
     expect refusal_of("--hide translation --only PL -o pages", house.replace("house", "PL"))

@@ -74,7 +74,7 @@ test "whatever is in the folder, the warning names the first old page that's sti
 test "the lesson is never overwritten" with scenarios {
   with_tool(() => {
     write_file("page-001.svg", house)
-    expect run_command("page-001.svg -o .")
+    expect run_command("page-001.svg {each("-o", "--out")} .")
       == CommandResult { exit_code: 2, stderr: "wordparts: a page would overwrite the lesson\n" }
     expect read_file("page-001.svg") == house
   })
@@ -97,6 +97,19 @@ test "a practice page is saved under its own name, and its blanks are counted" w
     expect saved_names() == ["practice-001.svg"]
     page = saved_page("practice-001")
     expect page.only(:blank).size == 3 and page.texts(:note) == ["(1)"]
+  })
+}
+
+test "old pages of both kinds are kept, and only the same kind gets a warning" with scenarios {
+  old_pages = ["pages/page-002.svg", "pages/practice-003.svg"]
+  with_tool(() => {
+    for path in old_pages { write_file(path, "old") }
+    expect run_command("--hide gloss --out pages", input: house) == CommandResult {
+      stdout: "Saved 1 page with 1 line and 2 blanks. Breaks cut 0 of 1 link.\n",
+      stderr: "wordparts: warning: the pages from practice-003.svg on are left from an earlier run\n",
+    }
+
+    expect old_pages.all(path => read_file(path) == "old")
   })
 }
 
