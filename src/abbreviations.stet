@@ -1,5 +1,6 @@
 // Finds the abbreviations in a gloss, and says what they mean.
 import unicode
+import ./punctuation { ends_abbreviation }
 
 // The common labels of the Leipzig Glossing Rules, and those usual in grammars of Quechua.
 const standard: Map<Text, Text> = Map.of_pairs([
@@ -84,14 +85,12 @@ pub data BadDefinition { message: Text }
 
 pub fn Glossary.new() -> Glossary { Glossary {} }
 
-fn is_separator(c: Char) -> Bool { unicode.is_punctuation_or_symbol(c) or c.is_space() }
-
 // Reads a definition such as "NARR = narrative past".
 pub fn Glossary.define(edit self, definition: Str) {
   (before, after) = definition.cut('=')
   name = unicode.nfc(unicode.trim(before))
   explanation = unicode.trim(after else "")
-  if name.is_empty() or explanation.is_empty() or name.chars.any(c => is_separator(c)) {
+  if name.is_empty() or explanation.is_empty() or name.chars.any(c => ends_abbreviation(c)) {
     fail BadDefinition { message: "expected NAME = MEANING, with only letters and digits in NAME" }
   }
 
@@ -127,9 +126,9 @@ fn after_number(text: Str) -> Str {
 fn pieces_of(gloss: Str) -> List<Text> {
   var pieces = List<Text>(), rest = gloss
   while not rest.is_empty() {
-    (piece, after) = unicode.split_prefix_where(after_number(rest), c => not is_separator(c))
+    (piece, after) = unicode.split_prefix_where(after_number(rest), c => not ends_abbreviation(c))
     pieces.push(unicode.nfc(piece))
-    rest = unicode.split_prefix_where(after, c => is_separator(c)).1
+    rest = unicode.split_prefix_where(after, c => ends_abbreviation(c)).1
   }
 
   pieces

@@ -2,6 +2,7 @@
 import unicode
 import ./breaks { Link }
 import ./parts { with_plain_hyphens }
+import ./punctuation { is_punctuation, is_punctuation_or_symbol }
 
 pub data BadLink { message: Text }
 
@@ -10,15 +11,6 @@ pub type Noun = part | word
 // The parts or the words of one sentence, for looking up by name.
 pub type Names { noun: Noun, spellings: List<Text>, pub readonly keys: List<Text> }
   claim @keys == @spellings.map(spelling => key_of(spelling))
-
-// Unicode counts the "=" before a clitic as a symbol, and the apostrophe "ʼ" as a letter.
-pub fn is_punctuation(c: Char) -> Bool {
-  c is '=' | 'ʼ' or unicode.category(c).label.starts_with("P")
-}
-
-pub fn is_punctuation_or_symbol(c: Char) -> Bool {
-  is_punctuation(c) or unicode.is_punctuation_or_symbol(c)
-}
 
 // Takes the punctuation and symbols from around a word, or the punctuation from around a symbol, as
 // in the zero suffix "-∅". What has only punctuation is left whole.

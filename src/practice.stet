@@ -3,7 +3,7 @@ import unicode
 import ./abbreviations { Glossary }
 import ./breaks { Link }
 import ./lesson { Lesson, Sentence }
-import ./links
+import ./punctuation { is_punctuation_or_symbol }
 
 pub type Tier = quechua | gloss | translation
 
@@ -45,9 +45,7 @@ fn partners_of(graphemes: [Str]) -> List<Size> {
   partners
 }
 
-fn is_wordlike(grapheme: Str) -> Bool {
-  not links.is_punctuation_or_symbol(grapheme.char_list()[0])
-}
+fn is_wordlike(grapheme: Str) -> Bool { not is_punctuation_or_symbol(grapheme.char_list()[0]) }
 
 // Returns where the answer starts and ends, or none if `typed` has only punctuation and symbols.
 // This goes by graphemes, or the invisible characters within an emoji would be an answer.

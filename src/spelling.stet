@@ -4,14 +4,14 @@ part proofs/spelling
 import unicode
 import ./abbreviations { Glossary }
 import ./lesson { Sentence }
-import ./links
 import ./parts { Part }
 import ./practice { Hiding, Pair }
+import ./punctuation { is_punctuation }
 
 fn has_only_punctuation(text: Str) -> Bool {
   claim result == is_all_punctuation(text)
 
-  text.char_list().all(c => links.is_punctuation(c))
+  text.char_list().all(c => is_punctuation(c))
 }
 
 // A zero suffix has no sound, so only the punctuation after it is written.
@@ -44,7 +44,7 @@ pub fn spell(shown: [Pair]) -> Text? {
 
 spec fn is_all_punctuation(text: [u8]) -> Bool {
   every code in utf8_chars(text) {
-    u32.of(code) is some(n) and Char.of(n) is some(c) and links.is_punctuation(c)
+    u32.of(code) is some(n) and Char.of(n) is some(c) and is_punctuation(c)
   }
 }
 
