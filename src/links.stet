@@ -1,7 +1,7 @@
 // Reads links such as "wasi kuna > houses", in which parts and words are named by their spelling.
 import unicode
 import ./breaks { Link }
-import ./parts { with_plain_hyphens }
+import ./joining { leading_mark, with_plain_hyphens }
 import ./punctuation { is_punctuation, is_punctuation_or_symbol }
 
 pub data BadLink { message: Text }
@@ -46,14 +46,6 @@ fn split_ordinal(name: Str) -> (Str, Int?) {
   (name, none)
 }
 
-// Returns the joining mark that `text` begins with, which is "-" for any of the three hyphens.
-fn leading_mark(text: Str) -> u8? {
-  claim if text.starts_with("#") { result is none }
-
-  first = try with_plain_hyphens(text).get(0)
-  if first is '-' | '=' { first } else { none }
-}
-
 // Returns the positions of the items that `spelling` matches, and that have `mark` if it's given.
 // An empty spelling matches any item.
 fn Names.matching(self, spelling: Str, mark: u8?) -> List<Size> {
@@ -61,14 +53,14 @@ fn Names.matching(self, spelling: Str, mark: u8?) -> List<Size> {
     result.has(at)
       == (at < @keys.size
         and (spelling.is_empty() or @keys[at] == key_of(spelling))
-        and (mark is none or leading_mark(@spellings[at]) == mark))
+        and (mark is none or leading_mark(with_plain_hyphens(@spellings[at])) == mark))
   }
 
   wanted = key_of(spelling)
   var matches = List<Size>()
   for index, key in @keys {
     if (spelling.is_empty() or key == wanted)
-        and (mark is none or leading_mark(@spellings[index]) == mark) {
+        and (mark is none or leading_mark(with_plain_hyphens(@spellings[index])) == mark) {
       matches.push(index)
     }
   }
@@ -90,13 +82,13 @@ spec fn Names.has_name_and_mark(self, at: Size, name: Str) -> Bool {
 
 // Returns the joining mark that `name` begins with, if some part of that name has it too.
 fn Names.mark_needed_by(self, name: Str) -> u8? {
-  claim result is none or result == leading_mark(name)
+  claim result is none or result == leading_mark(with_plain_hyphens(name))
   claim every at in 0..@keys.size {
     if @has_name_and_mark(at, name) { result is not none }
   }
 
   if @noun != :part { return none }
-  mark = try leading_mark(name)
+  mark = try leading_mark(with_plain_hyphens(name))
   is_used = not @matching(split_ordinal(name).0, mark).is_empty()
     or @matching(name, mark).any(index => @spellings[index].has('#'))
   if is_used { mark } else { none }

@@ -2,29 +2,13 @@
 part proofs/parts
 
 import unicode
+import ./joining { leading_mark, with_plain_hyphens }
 
 // A suffix's form and gloss keep the mark that joins them to the part before, as in "-kuna".
 pub data Part { form: Text, gloss: Text, is_suffix: Bool }
 
 // Holds a message for each word that can't be paired with its gloss.
 pub data Unpaired { messages: List<Text> }
-
-// A hyphen joins a suffix, and an equals sign joins a clitic.
-const joining_marks = ascii_set("-=")
-
-// Writes "-" for the hyphen and the no-break hyphen that are pasted from word processors.
-pub fn with_plain_hyphens(text: Str) -> Text {
-  // Every other character stays as it is, even another dash.
-  claim result.char_list()
-    == text.char_list().map(c => if c is '\u{2010}' | '\u{2011}' { '-' } else { c })
-
-  var chars = text.char_list()
-  for edit c in chars {
-    if c is '\u{2010}' | '\u{2011}' { c = '-' }
-  }
-
-  Text.from_chars(chars)
-}
 
 // A word or its gloss, as the pieces that it was typed in.
 type Pieces = List<Text>
@@ -45,7 +29,7 @@ fn pieces_of(word: Str) -> Pieces {
           and every mark in 0..start { not (is_mark(word[mark]) and is_mark(word[mark + 1])) })
     }
 
-    if joining_marks.has(byte) {
+    if joining.marks.has(byte) {
       pieces.push(word[start..at])
       start = at
     }
@@ -126,10 +110,10 @@ fn pair(words: [Pieces], glosses: [Pieces]) -> List<Part> {
 fn has_empty_part(word: Pieces) -> Bool {
   claim result == not all_have_text(word)
 
-  word.any(piece => piece.trim_chars(joining_marks).is_empty())
+  word.any(piece => piece.trim_chars(joining.marks).is_empty())
 }
 
-// This repeats `joining_marks` on purpose, so that the claims don't follow a slip in it.
+// This repeats `joining.marks` on purpose, so that the claims don't follow a slip in it.
 spec fn is_mark(byte: u8) -> Bool { byte == '-' or byte == '=' }
 
 spec fn count_marks(word: [u8]) -> Int { word.count(byte => is_mark(byte)) }
@@ -203,7 +187,7 @@ pub fn differing_marks(parts: [Part]) -> List<Text> {
   }
 
   words
-    .filter(word => word.any(it => it.form.starts_with("=") != it.gloss.starts_with("=")))
+    .filter(word => word.any(it => leading_mark(it.form) != leading_mark(it.gloss)))
     .map(word => {
       (form, gloss) = (word.map(it => it.form).join(""), word.map(it => it.gloss).join(""))
       "the marks in \"{form}\" and its gloss \"{gloss}\" differ"

@@ -3,6 +3,7 @@ part proofs/spelling
 
 import unicode
 import ./abbreviations { Glossary }
+import ./joining
 import ./lesson { Sentence }
 import ./parts { Part }
 import ./practice { Hiding, Pair }
@@ -34,9 +35,8 @@ pub fn spell(shown: [Pair]) -> Text? {
   for at, it in shown {
     :text(form) = it.form else return none
     if at > 0 and not it.is_suffix { spelled.add(" ") }
-
-    // A suffix begins with its joining mark, which is always one byte by now.
-    spelled.add(if it.is_suffix { without_zero_sign(form[1..]) } else { form })
+    unjoined = joining.without_leading_mark(form)
+    spelled.add(if it.is_suffix { without_zero_sign(unjoined) } else { form })
   }
 
   spelled
@@ -83,7 +83,7 @@ pub proof fn spells_what_was_typed(
 
   spec shown = practice.exercise(sentence, hiding, glossary).view.parts
   claim if spell(shown) returns some(text) {
-    text.bytes == as_in_a_book(unicode.words(parts.with_plain_hyphens(quechua)))
+    text.bytes == as_in_a_book(unicode.words(joining.with_plain_hyphens(quechua)))
   }
 
   if shows(shown, sentence.parts) { spells_parts(shown, sentence.parts) }

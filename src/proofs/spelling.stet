@@ -6,7 +6,8 @@ spec fn spelling_of(shown: [Pair]) -> [u8] {
   :text(form) = last.form else return []
   before = spelling_of(shown[..shown.size - 1])
   if last.is_suffix {
-    return before + as_pronounced(form.bytes[min(1, form.size)..])
+    has_mark = form.starts_with("-") or form.starts_with("=")
+    return before + as_pronounced(form.bytes[Int(has_mark)..])
   }
 
   if shown.size == 1 { form.bytes } else { before + [' '] + form.bytes }
