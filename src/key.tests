@@ -100,7 +100,7 @@ test "the key follows the alphabet, however its letters are written" (count: Nam
 }
 
 // Each row has the ways to type one abbreviation. They're in the key's order.
-const spellings: List<List<Text>> = [
+const ways_to_type: List<List<Text>> = [
   ["ENF"],
   ["\u{c9}NF", "E\u{301}NF"],
   ["\u{c9}nf", "E\u{301}nf"],
@@ -114,7 +114,7 @@ test "however its accents are typed, an abbreviation has one entry, meaning and 
 ) {
   var source = "", glosses: List<Text> = ["3"], warnings = List<Text>()
   var entries: List<(Text, Text)> = [("3", "third person")]
-  for index, ways in spellings {
+  for index, ways in ways_to_type {
     name = ways[0]
     if is_defined[index] {
       source += "abbreviation: {sim.one_of(ways)} = meaning {index}\n"
@@ -134,7 +134,7 @@ test "however its accents are typed, an abbreviation has one entry, meaning and 
   page = page_of(source, 500)
   expect page.only(:abbreviation).map(name => (name.text, meaning_beside(name, page))) == entries
   expect lesson.read(source).warnings().map(it => it.message) == warnings
-  for index, ways in spellings {
+  for index, ways in ways_to_type {
     if is_defined[index] {
       twice = "{source}abbreviation: {sim.one_of(ways)} = again"
       expect lesson.read(twice) fails lesson.Mistakes { .. }

@@ -110,8 +110,8 @@ fn read_links(entries: [Entry], glossed: [Part], words: [Text]) -> List<Link> {
 
   claim if fails problem { not problem.all.is_empty() }
 
-  part_names = links.Names(:part, glossed.map(each_part => each_part.form))
-  word_names = links.Names(:word, words)
+  part_names = links.Names.of_parts(glossed.map(each_part => each_part.form))
+  word_names = links.Names.of_words(words)
   var found = Set<Link>(), mistakes = List<Mistake>()
   for entry in entries {
     // Every failure leaves a mistake in the list.

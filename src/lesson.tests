@@ -28,19 +28,19 @@ fn any_ending() -> Text {
   sim.one_of(["", "", "", ",", ".", "?»", ")", "…", "'", "’", "ʼ"])
 }
 
-fn punctuated(spelling: Str) -> Text { "{any_opening()}{with_any_hyphens(spelling)}{any_ending()}" }
+fn punctuated(text: Str) -> Text { "{any_opening()}{with_any_hyphens(text)}{any_ending()}" }
 
 // Names an item in any way that the README allows. `joins` has the mark or the space before each.
 fn any_name(items: [Text], joins: [Text], index: Int) -> Text {
-  spelling = items[index]
-  alike = List.filled_by(items.size, at => at).filter(at => items[at] == spelling)
+  text = items[index]
+  alike = List.filled_by(items.size, at => at).filter(at => items[at] == text)
 
-  // A name may have the item's own mark, or one that no item of that spelling has.
+  // A name may have the item's own mark, or one that no item of that text has.
   var mark: Text = sim.one_of(["", "-", "="])
   if alike.any(at => joins[at] == mark) { mark = joins[index].trim() }
   counted = if mark == joins[index] { alike.filter(at => joins[at] == mark) } else { alike }
   ordinal = counted.count(at => at <= index)
-  typed = with_any_hyphens(mark) + punctuated(sim.one_of([spelling, spelling.upper_ascii()]))
+  typed = with_any_hyphens(mark) + punctuated(sim.one_of([text, text.upper_ascii()]))
   var names: List<Text> = ["#{index + 1}{any_ending()}", "{typed}#{ordinal}{any_ending()}"]
   if counted.size == 1 { names.push(typed) }
   sim.one_of(names)
@@ -53,9 +53,9 @@ test "a sentence has just the links that its groups name, whatever the marks and
   word_count: Count,
   group_count: Count,
 ) {
-  spellings: List<Text> = ["a", "ta", "tan", "t'a", "2", "∅", "+"]
-  forms = List.filled_by(part_count, _ => sim.one_of(spellings))
-  words = List.filled_by(word_count, _ => sim.one_of(spellings + ["a-ta", "a-ta-n", "a–ta"]))
+  texts: List<Text> = ["a", "ta", "tan", "t'a", "2", "∅", "+"]
+  forms = List.filled_by(part_count, _ => sim.one_of(texts))
+  words = List.filled_by(word_count, _ => sim.one_of(texts + ["a-ta", "a-ta-n", "a–ta"]))
   joins: List<Text> =
     List.filled_by(part_count, at => if at > 0 { sim.one_of([" ", "-", "="]) } else { " " })
   var quechua = ""
@@ -79,7 +79,7 @@ test "a sentence has just the links that its groups name, whatever the marks and
   expect found.map(link => (Int(link.part), Int(link.word))).sorted() == expected.keys().sorted()
 }
 
-// Returns a word of `count` parts, each of which is spelled as `piece`.
+// Returns a word of `count` parts, each of which is written as `piece`.
 fn any_word(piece: Str, count: Int) -> Text {
   piece + List.filled_by(count - 1, _ => "{sim.one_of(["-", "="])}{piece}").join("")
 }

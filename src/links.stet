@@ -1,4 +1,6 @@
-// Reads links such as "wasi kuna > houses", in which parts and words are named by their spelling.
+// Reads links such as "wasi kuna > houses", in which parts and words are named by their text.
+part proofs/links
+
 import unicode
 import ./breaks { Link }
 import ./joining { leading_mark, with_plain_hyphens }
@@ -6,102 +8,166 @@ import ./punctuation { is_punctuation, is_punctuation_or_symbol }
 
 pub data BadLink { message: Text }
 
-pub type Noun = part | word
+// The parts or the words of one sentence, for looking up by name. Each of them is an item.
+pub type Names {
+  noun: Text,               // What a message calls an item.
+  has_joining_marks: Bool,  // In a translation, a leading "-" or "=" is only punctuation.
+  texts: List<Text>,
+  pub readonly keys: List<Text>,
+}
+  claim @keys == @texts.map(text => key_of(text))
 
-// The parts or the words of one sentence, for looking up by name.
-pub type Names { noun: Noun, spellings: List<Text>, pub readonly keys: List<Text> }
-  claim @keys == @spellings.map(spelling => key_of(spelling))
+pub fn Names.of_parts(forms: [Text]) -> Names {
+  claim result.keys.size == forms.size and result.has_joining_marks
+
+  Names { noun: "part", has_joining_marks: true, texts: forms, keys: forms.map(it => key_of(it)) }
+}
+
+pub fn Names.of_words(words: [Text]) -> Names {
+  claim result.keys.size == words.size
+
+  Names { noun: "word", has_joining_marks: false, texts: words, keys: words.map(it => key_of(it)) }
+}
 
 // Takes the punctuation and symbols from around a word, or the punctuation from around a symbol, as
 // in the zero suffix "-∅". What has only punctuation is left whole.
-fn bare(spelling: Str) -> Str {
-  word = unicode.trim_where(spelling, c => is_punctuation_or_symbol(c))
+fn bare(text: Str) -> Str {
+  word = unicode.trim_where(text, c => is_punctuation_or_symbol(c))
   if not word.is_empty() { return word }
-  symbol = unicode.trim_where(spelling, c => is_punctuation(c))
-  if symbol.is_empty() { spelling } else { symbol }
+  symbol = unicode.trim_where(text, c => is_punctuation(c))
+  if symbol.is_empty() { text } else { symbol }
 }
 
 // A name needn't repeat the capitals, the punctuation around a word or the style of an apostrophe
 // or a hyphen.
-fn key_of(spelling: Str) -> Text {
-  with_plain_hyphens(unicode.name_key(bare(spelling))).replace("’", "'").replace("ʼ", "'")
+fn key_of(text: Str) -> Text {
+  with_plain_hyphens(unicode.name_key(bare(text))).replace("’", "'").replace("ʼ", "'")
 }
 
-pub fn Names.new(noun: Noun, spellings: [Text]) -> Names {
-  claim result.keys.size == spellings.size
-
-  Names { noun, spellings, keys: spellings.map(spelling => key_of(spelling)) }
-}
-
-// Splits "the#2", or "the#2," in a list, into "the" and 2.
+// Splits "the#2", or "the#2," in a list, into the base name "the" and 2.
 fn split_ordinal(name: Str) -> (Str, Int?) {
   claim if result.0.is_empty() { name.is_empty() or name.starts_with("#") }
 
-  (spelling, some(after)) = name.cut_last('#') else return (name, none)
+  (base_name, some(after)) = name.cut_last('#') else return (name, none)
   (digits, ending) = unicode.split_prefix_where(after, c => c.is_digit())
   if ending.chars.all(c => is_punctuation(c)) and digits.parse_digits(10) is some(number) {
-    return (spelling, some(number))
+    return (base_name, some(number))
   }
 
   (name, none)
 }
 
-// Returns the positions of the items that `spelling` matches, and that have `mark` if it's given.
-// An empty spelling matches any item.
-fn Names.matching(self, spelling: Str, mark: u8?) -> List<Size> {
+// Returns the positions of the items that `name` matches. An empty name matches any item.
+fn Names.matching(self, name: Str) -> List<Size> {
   claim every at: Size {
-    result.has(at)
-      == (at < @keys.size
-        and (spelling.is_empty() or @keys[at] == key_of(spelling))
-        and (mark is none or leading_mark(with_plain_hyphens(@spellings[at])) == mark))
+    result.has(at) == (at < @keys.size and (name.is_empty() or @keys[at] == key_of(name)))
   }
 
-  wanted = key_of(spelling)
+  wanted = key_of(name)
   var matches = List<Size>()
-  for index, key in @keys {
-    if (spelling.is_empty() or key == wanted)
-        and (mark is none or leading_mark(with_plain_hyphens(@spellings[index])) == mark) {
-      matches.push(index)
-    }
+  for at, key in @keys {
+    if name.is_empty() or key == wanted { matches.push(at) }
   }
 
   matches
 }
 
+// The positions of the items that a name could mean, before its number picks among them.
+data Candidates {
+  namesakes: List<Size>,  // These match the name without its number.
+  literal: List<Size>,    // These are themselves written with the number, as in "my #1 song".
+}
+
+fn Names.candidates(self, name: Str) -> Candidates {
+  claim every at in 0..@keys.size {
+    if @texts[at] == name {
+      if split_ordinal(name).1 is none { result.namesakes.has(at) } else { result.literal.has(at) }
+    }
+  }
+
+  claim every at: Size {
+    if result.has(at) { at < @keys.size }
+  }
+
+  claim every at in 0..@keys.size {
+    @has_name_and_mark(at, name) == (result.has(at) and @shares_mark(at, name))
+  }
+
+  (base_name, ordinal) = split_ordinal(name)
+  literal = if ordinal is none { [] } else { @matching(name).filter(at => @texts[at].has('#')) }
+  Candidates { namesakes: @matching(base_name), literal }
+}
+
+// Returns the joining mark that a name or an item's text begins with.
+fn Names.mark_of(self, text: Str) -> u8? {
+  claim if text.is_empty() or text.starts_with("#") { result is none }
+
+  if @has_joining_marks { leading_mark(with_plain_hyphens(text)) } else { none }
+}
+
+// Keeps the candidates that have the name's joining mark. If none has it, the mark is ignored.
+fn Names.narrow_by_mark(self, all: Candidates, name: Str) -> Candidates {
+  spec is_used = any at in 0..@texts.size { all.has(at) and @shares_mark(at, name) }
+  claim every at: Size {
+    result.namesakes.has(at) == (all.namesakes.has(at) and (not is_used or @shares_mark(at, name)))
+      and result.literal.has(at)
+        == (all.literal.has(at) and (not is_used or @shares_mark(at, name)))
+  }
+
+  mark = @mark_of(name) else return all
+  marked = Candidates {
+    namesakes: all.namesakes.filter(at => @mark_of(@texts[at]) == mark),
+    literal: all.literal.filter(at => @mark_of(@texts[at]) == mark),
+  }
+
+  if marked.namesakes.is_empty() and marked.literal.is_empty() { all } else { marked }
+}
+
+// A number counts through the namesakes, and the name may still mean any literal match.
+fn Candidates.pick(self, ordinal: Int?) -> List<Size> {
+  claim every at in result { @has(at) }
+  claim every at in if ordinal is none { @namesakes } else { @literal } { result.has(at) }
+
+  number = ordinal else return @namesakes
+  var matches = copy @literal
+  if @namesakes.get(number - 1) is some(at) { matches.push_unique(at) }
+  matches
+}
+
+// Says why a name with no match, or with several, can't be used.
+fn Names.complaint(self, name: Str, matches: [Size]) -> Text {
+  if matches.is_empty() { return "there's no {@noun} \"{name}\"" }
+  advice = if split_ordinal(name).1 is none {
+    "is repeated, so say which, from {name}#1 to {name}#{matches.size}"
+  } else {
+    choices = matches.map(at => "\"{@texts[at]}\"").join(" or ")
+    "could be {choices}, so name it in another way"
+  }
+
+  "the {@noun} \"{name}\" {advice}"
+}
+
 // The item is a part that has both the name, apart from any number, and the joining mark that the
 // name begins with.
 spec fn Names.has_name_and_mark(self, at: Size, name: Str) -> Bool {
-  if @noun != :part or at >= @keys.size { return false }
-  (typed, form) = (with_plain_hyphens(name), with_plain_hyphens(@spellings[at]))
+  if not @has_joining_marks or at >= @keys.size { return false }
+  (typed, form) = (with_plain_hyphens(name), with_plain_hyphens(@texts[at]))
   has_mark = (typed.starts_with("-") and form.starts_with("-"))
     or (typed.starts_with("=") and form.starts_with("="))
   has_mark
     and (@keys[at] == key_of(split_ordinal(name).0)
-      or (@keys[at] == key_of(name) and @spellings[at].has('#')))
-}
-
-// Returns the joining mark that `name` begins with, if some part of that name has it too.
-fn Names.mark_needed_by(self, name: Str) -> u8? {
-  claim result is none or result == leading_mark(with_plain_hyphens(name))
-  claim every at in 0..@keys.size {
-    if @has_name_and_mark(at, name) { result is not none }
-  }
-
-  if @noun != :part { return none }
-  mark = try leading_mark(with_plain_hyphens(name))
-  is_used = not @matching(split_ordinal(name).0, mark).is_empty()
-    or @matching(name, mark).any(index => @spellings[index].has('#'))
-  if is_used { mark } else { none }
+      or (@keys[at] == key_of(name) and @texts[at].has('#')))
 }
 
 // Finds the only "the" by "the", the second "the" by "the#2", and the second item of all by "#2".
+// The name's text applies first, then its joining mark and then its number. One item must be left.
 fn Names.find(self, name: Str) -> Size {
   claim if succeeds { result < @keys.size }
 
   // A name that's copied from the sentence never leads to some other item.
   claim if succeeds {
-    every at in 0..@spellings.size {
-      if @spellings[at] == name { result == at }
+    every at in 0..@texts.size {
+      if @texts[at] == name { result == at }
     }
   }
 
@@ -112,30 +178,18 @@ fn Names.find(self, name: Str) -> Size {
     }
   }
 
-  (spelling, ordinal) = split_ordinal(name)
-  mark = @mark_needed_by(name)
-  var matches = @matching(name, mark)
-  if ordinal is some(number) {
-    // The sentence may have a word such as "#1" itself, and then the name could mean that too.
-    matches = matches.filter(index => @spellings[index].has('#'))
-    if @matching(spelling, mark).get(number - 1) is some(index) { matches.push_unique(index) }
-  }
-
-  if matches.is_empty() {
-    fail BadLink { message: "there's no {@noun.name} \"{name}\"" }
-  }
-
-  if matches.size > 1 {
-    advice = if ordinal is none {
-      "is repeated, so say which, from {name}#1 to {name}#{matches.size}"
-    } else {
-      choices = matches.map(index => "\"{@spellings[index]}\"").join(" or ")
-      "could be {choices}, so name it in another way"
+  by_text = @candidates(name)
+  by_mark = @narrow_by_mark(by_text, name)
+  prove every at in 0..@keys.size {
+    if @has_name_and_mark(at, name) {
+      every kept: Size {
+        if by_mark.has(kept) { @has_name_and_mark(kept, name) }
+      }
     }
-
-    fail BadLink { message: "the {@noun.name} \"{name}\" {advice}" }
   }
 
+  matches = by_mark.pick(split_ordinal(name).1)
+  if matches.size != 1 { fail BadLink { message: @complaint(name, matches) } }
   matches[0]
 }
 

@@ -1,6 +1,6 @@
 fn linked(group: Str) -> List<(Int, Int)> {
-  parts = Names(:part, ["Ñuqa", "=m", "t’anta", "-ta", "aycha", "-ta."])
-  words = Names(:word, ["I", "—", "the", "bread,", "The", "C#"])
+  parts = Names.of_parts(["Ñuqa", "=m", "t’anta", "-ta", "aycha", "-ta."])
+  words = Names.of_words(["I", "—", "the", "bread,", "The", "C#"])
   read_group(group, parts, words).map(link => (Int(link.part), Int(link.word)))
 }
 
@@ -40,12 +40,12 @@ test "a group needs exactly two sides" {
 
 // Returns the position of the one word of `translation` that `name` is linked to.
 fn word_named(name: Str, translation: Str) -> Int {
-  words = Names(:word, translation.words().map(word => copy word))
-  [link] = read_group("a > {name}", Names(:part, ["a"]), words) else panic("one name, one link")
+  words = Names.of_words(translation.words().map(word => copy word))
+  [link] = read_group("a > {name}", Names.of_parts(["a"]), words) else panic("one name, one link")
   link.word
 }
 
-test "a name that's both a word's spelling and another word's number is never guessed" {
+test "a name that's both a word's text and another word's number is never guessed" {
   expect word_named("#1", "my #1 song") fails BadLink {
     message: `the word "#1" could be "#1" or "my", so name it in another way`,
   }
@@ -61,8 +61,8 @@ test "a number may be followed by punctuation, as in a list" {
 }
 
 test "a part that's only a symbol is named like any other" {
-  parts = Names(:part, ["ri", "-∅,", "puri", "-∅"])
-  expect read_group("-∅#1 ∅#2 > he", parts, Names(:word, ["he"])).map(link => Int(link.part))
+  parts = Names.of_parts(["ri", "-∅,", "puri", "-∅"])
+  expect read_group("-∅#1 ∅#2 > he", parts, Names.of_words(["he"])).map(link => Int(link.part))
     == [1, 3]
 }
 
@@ -71,7 +71,7 @@ test "an apostrophe at the end of a word may be typed in any way" {
 }
 
 fn part_named(name: Str, forms: [Text]) -> Int {
-  read_group("{name} > w", Names(:part, forms), Names(:word, ["w"]))[0].part
+  read_group("{name} > w", Names.of_parts(forms), Names.of_words(["w"]))[0].part
 }
 
 test "a marked name is counted, and refused, among just the parts with its mark" {
@@ -84,7 +84,7 @@ test "a marked name is counted, and refused, among just the parts with its mark"
   expect part_named(name, forms) fails BadLink { message: "there's no part \"{name}\"" }
 }
 
-test "a name's mark decides between a part that's spelled with a number and a numbered one" {
+test "a name's mark decides between a part that's written with a number and a numbered one" {
   expect part_named("-n#1", ["a", "=n#1", "-n"]) == 2
   expect part_named("=n#1", ["a", "=n#1", "-n"]) == 1
   expect part_named("-n#2", ["a", "=n#2", "-n"]) fails BadLink { .. }

@@ -29,7 +29,7 @@ test "a translation keeps its pasted hyphen, which a link needn't repeat" with s
   })
 }
 
-test "a name with a hyphen counts the suffixes, and not a clitic that's spelled alike"
+test "a name with a hyphen counts the suffixes, and not a clitic that's written alike"
     with scenarios {
   source = """
     quechua: mana=n hamu-n=chu wasi-n-man
