@@ -294,10 +294,10 @@ test "the pages are the same, byte for byte, whichever hyphens join the parts" (
 ) {
   source = any_lesson(counts)
   paper = Paper { width: 300 + Sim.below(900), height: 300 + Sim.below(900) }
-  (plain, pasted) = (lesson.read(source), lesson.read(samples.with_any_hyphens(source)))
+  pasted = samples.with_any_hyphens(source)
   for with_spelling in [false, true] {
-    expect draw(pasted, space_sentences(pasted, paper.width), paper, with_spelling)
-      == draw(plain, space_sentences(plain, paper.width), paper, with_spelling)
+    expect samples.files_of(pasted, paper, with_spelling: with_spelling)
+      == samples.files_of(source, paper, with_spelling: with_spelling)
   }
 }
 

@@ -1,14 +1,8 @@
 import sim
 import ./pages { Paper }
-import ./samples { Count, Sample }
+import ./samples { Count, Sample, files_of, lesson_of }
 
-fn exercise_of(quechua: Str, gloss: Str, translation: Str, hiding: Hiding) -> Exercise {
-  source = "quechua: {quechua}\ngloss: {gloss}\ntranslation: {translation}"
-  exercise_in(source, hiding)
-}
-
-fn exercise_in(source: Str, hiding: Hiding) -> Exercise {
-  entered = lesson.read(source)
+fn first_exercise(entered: Lesson, hiding: Hiding) -> Exercise {
   exercise(entered.sentences[0], hiding, entered.glossary)
 }
 
@@ -27,16 +21,16 @@ fn View.tiers(self) -> List<Text> {
 
 test "blanks are numbered through the parts, then the glosses, then the translation" {
   hiding = Hiding { tiers: [:translation, :gloss, :quechua, :gloss] }
-  made = exercise_of("wasi-pi=m", "house-LOC=DIR", "at home", hiding)
+  made = first_exercise(lesson_of("wasi-pi=m", "house-LOC=DIR", "at home"), hiding)
   expect made.view.tiers() == ["_1 -_2 =_3", "_4 -_5 =_6", "_7 _8"]
   expect made.answers == ["wasi", "pi", "m", "house", "LOC", "DIR", "at", "home"]
 }
 
 test "a tier that isn't hidden is shown as it was typed" {
-  made = exercise_of("wasi-pi", "house-LOC", "at home.", Hiding { tiers: [:gloss] })
+  made = first_exercise(lesson_of("wasi-pi", "house-LOC", "at home."), Hiding { tiers: [:gloss] })
   expect made.view.tiers() == ["wasi -pi", "_1 -_2", "at home."]
   expect made.answers == ["house", "LOC"]
-  expect exercise_of("wasi-pi", "house-LOC", "at home.", Hiding {}).answers.is_empty()
+  expect first_exercise(lesson_of("wasi-pi", "house-LOC", "at home."), Hiding {}).answers.is_empty()
 }
 
 test "punctuation and symbols stay beside a blank, unless they're inside its answer" {
@@ -50,7 +44,7 @@ test "punctuation and symbols stay beside a blank, unless they're inside its ans
     ("love\u{2764}\u{fe0f}", "_1\u{2764}\u{fe0f}", "love"),
     ("家。", "_1。", "家"),
   )
-  made = exercise_of("a", "a", typed, Hiding { tiers: [:translation] })
+  made = first_exercise(lesson_of("a", "a", typed), Hiding { tiers: [:translation] })
   expect written(made.view.words) == shown and made.answers == [answer]
 }
 
@@ -110,7 +104,7 @@ test "an answer is the shortest stretch that has every letter and parts no pair 
 
   (before, after) = (typed[..best.0].join(""), typed[best.1..].join(""))
   word = typed.join("")
-  made = exercise_of("a-{word}", "a={word}", word, Hiding { tiers: Tier.all })
+  made = first_exercise(lesson_of("a-{word}", "a={word}", word), Hiding { tiers: Tier.all })
   answer = typed[best.0..best.1].join("")
   expect made.answers == ["a", answer, "a", answer, answer]
   expect made.view.tiers()
@@ -119,7 +113,7 @@ test "an answer is the shortest stretch that has every letter and parts no pair 
 
 test "what has only punctuation and symbols isn't hidden, and takes no number" {
   emoji = "\u{1f469}\u{200d}\u{1f33e}"
-  made = exercise_of("ri-∅", "go-?", "he — {emoji} goes", Hiding { tiers: Tier.all })
+  made = first_exercise(lesson_of("ri-∅", "go-?", "he — {emoji} goes"), Hiding { tiers: Tier.all })
   expect made.view.tiers() == ["_1 -∅", "_2 -?", "_3 — {emoji} _4"]
   expect made.answers == ["ri", "go", "he", "goes"]
 }
@@ -131,12 +125,14 @@ test "a drill hides the picked parts, their whole glosses and the words that the
     translation: They sleep in their house.
     links: wasi > house; n ku > their; pi > in their; puñu > sleep; ∅ > they
     """
-  made = exercise_in(source, Hiding { tiers: Tier.all, only: ["POSS", "PL"] })
+  made = first_exercise(lesson.read(source), Hiding { tiers: Tier.all, only: ["POSS", "PL"] })
   expect made.view.tiers()
     == ["wasi -_1 -_2 -pi puñu -∅", "house -_3 -_4 -LOC sleep -_5", "_6 sleep in _7 house."]
   expect made.answers == ["n", "ku", "3.POSS", "PL", "3PL", "They", "their"]
-  expect exercise_in(source, Hiding { tiers: [:translation], only: ["LOC"] }).answers
-    == ["in", "their"]
+  expect first_exercise(lesson.read(source), Hiding {
+    tiers: [:translation],
+    only: ["LOC"],
+  }).answers == ["in", "their"]
 }
 
 test "a drill reads abbreviations as the key does" {
@@ -147,7 +143,8 @@ test "a drill reads abbreviations as the key does" {
     gloss: 1,000 1.POSS 1,000PL APPL 3dim dimly
     translation: w
     """
-  expect exercise_in(source, Hiding { tiers: [:gloss], only: [name] }).answers == [expected]
+  expect first_exercise(lesson.read(source), Hiding { tiers: [:gloss], only: [name] }).answers
+    == [expected]
 }
 
 // A part, a gloss or a word, as a plain model sees it. A gloss ends with its `abbreviation`.
@@ -231,11 +228,6 @@ test "the answers are the model's, and written in their blanks they give back th
   }
 }
 
-fn Drill.files(self, paper: Paper, with_spelling: Bool) -> List<Text> {
-  entered = lesson.read("title: Wasi\n" + @sample().source().repeat(2))
-  pages.draw(entered, pages.space_sentences(entered, paper.width, @hiding), paper, with_spelling)
-}
-
 test "other answers under the same blanks give the same pages, byte for byte" (
   part_count: Count,
   word_count: Count,
@@ -251,7 +243,9 @@ test "other answers under the same blanks give the same pages, byte for byte" (
   }
 
   paper = Paper { width: 300 + Sim.below(900), height: 300 + Sim.below(900) }
+  sources = [drill, other].map(it => "title: Wasi\n" + it.sample().source().repeat(2))
   for with_spelling in [false, true] {
-    expect other.files(paper, with_spelling) == drill.files(paper, with_spelling)
+    expect files_of(sources[1], paper, drill.hiding, with_spelling)
+      == files_of(sources[0], paper, drill.hiding, with_spelling)
   }
 }

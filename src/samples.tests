@@ -1,9 +1,14 @@
 // Makes up lessons for the tests, and draws them.
 import sim
-import ./lesson
+import ./lesson { Lesson }
 import ./pages { Paper, Pixels }
 import ./pictures { Picture }
 import ./practice { Hiding, Tier }
+
+// Reads a lesson that has one sentence.
+pub fn lesson_of(quechua: Str, gloss: Str, translation: Str = "w", links: Str = ";") -> Lesson {
+  lesson.read("quechua: {quechua}\ngloss: {gloss}\ntranslation: {translation}\nlinks: {links}")
+}
 
 // A sentence in which no two texts are alike.
 pub data Sample {
@@ -100,15 +105,24 @@ pub fn any_pages(part_counts: [Count]) -> List<Picture> {
     + pages_of(source, paper, any_hiding_or_none(), with_spelling: true)
 }
 
+// Returns the SVG of each page.
+pub fn files_of(
+  source: Str,
+  paper: Paper,
+  hiding: Hiding = Hiding {},
+  with_spelling: Bool = false,
+) -> List<Text> {
+  entered = lesson.read(source)
+  pages.draw(entered, pages.space_sentences(entered, paper.width, hiding), paper, with_spelling)
+}
+
 pub fn pages_of(
   source: Str,
   paper: Paper,
   hiding: Hiding = Hiding {},
   with_spelling: Bool = false,
 ) -> List<Picture> {
-  entered = lesson.read(source)
-  pages.draw(entered, pages.space_sentences(entered, paper.width, hiding), paper, with_spelling)
-    .map(svg => pictures.read(svg))
+  files_of(source, paper, hiding, with_spelling).map(svg => pictures.read(svg))
 }
 
 pub fn page_of(source: Str, width: Pixels, hiding: Hiding = Hiding {}) -> Picture {

@@ -1,10 +1,9 @@
 import sim
-import ./lesson
 import ./practice { Hiding }
-import ./samples { Count }
+import ./samples { Count, lesson_of }
 
-fn spelling_of(quechua: Str, gloss: Str, hiding: Hiding = Hiding {}) -> Text? {
-  entered = lesson.read("quechua: {quechua}\ngloss: {gloss}\ntranslation: w")
+fn spell_typed(quechua: Str, gloss: Str, hiding: Hiding = Hiding {}) -> Text? {
+  entered = lesson_of(quechua, gloss)
   spell(practice.exercise(entered.sentences[0], hiding, entered.glossary).view.parts)
 }
 
@@ -17,7 +16,7 @@ test "joining marks are taken out, and capitals and all other punctuation stay" 
     ("ri-∅ (=m) n\u{303}an-ñi", "ri (m) n\u{303}anñi"),
     ("a  b\tc\u{a0}d \u{3000} e", "a b c d e"),
   )
-  expect spelling_of(typed, typed) == spelled
+  expect spell_typed(typed, typed) == spelled
 }
 
 test "any line is spelled as its words without their marks and zero suffixes" (word_count: Count) {
@@ -39,12 +38,12 @@ test "any line is spelled as its words without their marks and zero suffixes" (w
     words.push(word)
   }
 
-  expect spelling_of(typed, typed) == words.join(" ")
+  expect spell_typed(typed, typed) == words.join(" ")
 }
 
 test "a sentence isn't spelled if it has a blank in its Quechua" {
   only: List<Text>? = each(none, ["PL"], ["3"])
-  expect spelling_of("wasi-kuna ka-n", "house-PL be-3", Hiding { tiers: [:quechua], only }) is none
+  expect spell_typed("wasi-kuna ka-n", "house-PL be-3", Hiding { tiers: [:quechua], only }) is none
 }
 
 test "a sentence is still spelled if all of its Quechua can be read" {
@@ -53,5 +52,5 @@ test "a sentence is still spelled if all of its Quechua can be read" {
     Hiding { tiers: [:quechua], only: ["LOC"] },
     Hiding { tiers: [:quechua, :gloss], only: ["3"] },  // A zero suffix is never hidden.
   )
-  expect spelling_of("wasi-kuna ka-∅", "house-PL be-3", hiding) == "wasikuna ka"
+  expect spell_typed("wasi-kuna ka-∅", "house-PL be-3", hiding) == "wasikuna ka"
 }
