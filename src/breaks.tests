@@ -69,10 +69,11 @@ fn unused_widths(widths: [Int], deal: [Int], lines: Int) -> List<Int> {
   used.map(width => 10 - width)
 }
 
-data Sample { parts: List<Int>, words: List<Int>, links: List<(Int, Int)>, suffixes: List<Size> }
+// A sentence for the model to set, with only a width for each part and word.
+data Puzzle { parts: List<Int>, words: List<Int>, links: List<(Int, Int)>, suffixes: List<Size> }
 
 // Returns the positions of each word's parts.
-fn Sample.quechua_words(self) -> List<List<Int>> {
+fn Puzzle.quechua_words(self) -> List<List<Int>> {
   var words = List<List<Int>>()
   for index in 0..@parts.size {
     if @suffixes.has(index) { words[words.size - 1].push(index) } else { words.push([index]) }
@@ -82,7 +83,7 @@ fn Sample.quechua_words(self) -> List<List<Int>> {
 }
 
 // Returns the lines, cut links, split words and raggedness, or none if a line is too wide.
-fn Sample.judge(self, lines: Int, part_lines: [Int], word_lines: [Int]) -> List<Int>? {
+fn Puzzle.judge(self, lines: Int, part_lines: [Int], word_lines: [Int]) -> List<Int>? {
   unused = unused_widths(@parts, part_lines, lines) + unused_widths(@words, word_lines, lines)
   if unused.any(width => width < 0) { return none }
   cut = @links.count(link => part_lines[link.0] != word_lines[link.1])
@@ -92,7 +93,7 @@ fn Sample.judge(self, lines: Int, part_lines: [Int], word_lines: [Int]) -> List<
   verdict
 }
 
-fn Sample.best_verdict(self) -> List<Int> {
+fn Puzzle.best_verdict(self) -> List<Int> {
   var verdicts = List<List<Int>>(), lines = 0
   while verdicts.is_empty() {
     lines += 1
@@ -107,7 +108,7 @@ fn Sample.best_verdict(self) -> List<Int> {
   verdicts.sorted()[0]
 }
 
-fn Sample.expect_best_lines(self) {
+fn Puzzle.expect_best_lines(self) {
   lines = choose_lines(shape_of(@parts, @words, @links, @suffixes))
   var part_lines = List<Int>(), word_lines = List<Int>()
   for number, line in lines {
@@ -123,7 +124,7 @@ fn Sample.expect_best_lines(self) {
 type FewItems = Int where 1 <= it <= 6
 
 test "no way of dealing out the items is better" (part_count: FewItems, word_count: FewItems) {
-  var sample = Sample {
+  var puzzle = Puzzle {
     parts: List.filled_by(part_count, _ => 1 + Sim.below(7)),
     words: List.filled_by(word_count, _ => 1 + Sim.below(7)),
     links: List.filled_by(Sim.below(10), _ => (Sim.below(part_count), Sim.below(word_count))),
@@ -131,17 +132,17 @@ test "no way of dealing out the items is better" (part_count: FewItems, word_cou
   }
 
   for index in 1..part_count {
-    if Sim.below(2) == 0 { sample.suffixes.push(index) }
+    if Sim.below(2) == 0 { puzzle.suffixes.push(index) }
   }
 
-  sample.expect_best_lines()
+  puzzle.expect_best_lines()
 }
 
 // Here the Quechua often takes three lines or more, so there are many ties, and a word can be
 // broken twice.
 test "no way of dealing out two long words is better" (first_size: FewItems) {
   part_count = first_size + 2 + Sim.below(2)
-  var sample = Sample {
+  var puzzle = Puzzle {
     parts: List.filled_by(part_count, _ => 2 + Sim.below(4)),
     words: [1 + Sim.below(7)],
     links: List.filled_by(Sim.below(3), _ => (Sim.below(part_count), 0)),
@@ -149,8 +150,8 @@ test "no way of dealing out two long words is better" (first_size: FewItems) {
   }
 
   for index in 1..part_count {
-    if index != first_size { sample.suffixes.push(index) }
+    if index != first_size { puzzle.suffixes.push(index) }
   }
 
-  sample.expect_best_lines()
+  puzzle.expect_best_lines()
 }

@@ -46,12 +46,12 @@ fn any_name(items: [Text], joins: [Text], index: Int) -> Text {
   sim.one_of(names)
 }
 
-type Count = Int where 1 <= it <= 8
+type SmallCount = Int where 1 <= it <= 8
 
 test "a sentence has just the links that its groups name, whatever the marks and punctuation" (
-  part_count: Count,
-  word_count: Count,
-  group_count: Count,
+  part_count: SmallCount,
+  word_count: SmallCount,
+  group_count: SmallCount,
 ) {
   texts: List<Text> = ["a", "ta", "tan", "t'a", "2", "∅", "+"]
   forms = List.filled_by(part_count, _ => sim.one_of(texts))
@@ -85,7 +85,7 @@ fn any_word(piece: Str, count: Int) -> Text {
 }
 
 test "just the words that don't match their glosses are reported, whatever their hyphens" (
-  word_count: Count,
+  word_count: SmallCount,
 ) {
   var quechua = "", gloss = "", expected = List<Text>()
   for index in 0..word_count {
@@ -104,7 +104,7 @@ test "just the words that don't match their glosses are reported, whatever their
 }
 
 test "each word whose marks differ from its gloss's gets one warning, in the order of the file" (
-  sentence_count: Count,
+  sentence_count: SmallCount,
 ) {
   var lines = List<Text>(), expected = List<(Int, Text)>()
   for sentence in 0..sentence_count {
