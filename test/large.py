@@ -7,6 +7,7 @@ import random
 import subprocess
 import xml.etree.ElementTree as ElementTree
 
+SVG_TEXT = "{http://www.w3.org/2000/svg}text"
 PARTS = [("wasi", "house"), ("ñan", "road"), ("t'anta", "<bread>"), ("kuna", "PL"), ("y", "1SG.POSS")]
 WORDS = ["a", "the", "house", "R&D", '"quoted"', "niño's", "]]>"]
 
@@ -33,44 +34,51 @@ def sentence(size):
 
 
 lesson = "".join(sentence(20) for _ in range(500)) + sentence(1000)
-subprocess.run([os.environ["PROGRAM"], "--out", "pages"], input=lesson.encode(), check=True)
 
-shown = {tier: [] for tier in entered}
-for page in sorted(pathlib.Path("pages").iterdir()):
-    root = ElementTree.parse(page).getroot()
-    assert (root.get("width"), root.get("height")) == ("794", "1123"), page
-    for text in root.iter("{http://www.w3.org/2000/svg}text"):
-        if text.get("class") in shown:
-            shown[text.get("class")].append(text.text)
 
-assert shown == entered
+def run(*arguments):
+    """Runs the program on the lesson, and returns what it prints."""
+    command = [os.environ["PROGRAM"], *arguments]
+    return subprocess.run(command, input=lesson.encode(), check=True, stdout=subprocess.PIPE).stdout.decode()
+
+
+def read_pages(folder, pattern="*"):
+    return [ElementTree.parse(page).getroot() for page in sorted(pathlib.Path(folder).glob(pattern))]
+
+
+def texts_of(pages):
+    """Returns the class and the content of every text, in order."""
+    return [(text.get("class"), text.text) for page in pages for text in page.iter(SVG_TEXT)]
+
+
+def of_class(texts, wanted):
+    return [content for kind, content in texts if kind == wanted]
+
+
+def tiers(texts):
+    return {tier: of_class(texts, tier) for tier in entered}
+
+
+run("--out", "pages")
+study = read_pages("pages")
+assert {(page.get("width"), page.get("height")) for page in study} == {("794", "1123")}
+assert tiers(texts_of(study)) == entered
 
 # With --spelling the tiers are the same, and each sentence is spelled once, in order.
-subprocess.run([os.environ["PROGRAM"], "--spelling", "--out", "spelled"], input=lesson.encode(), check=True)
-texts = [
-    text
-    for page in sorted(pathlib.Path("spelled").iterdir())
-    for text in ElementTree.parse(page).getroot().iter("{http://www.w3.org/2000/svg}text")
-]
-assert {tier: [text.text for text in texts if text.get("class") == tier] for tier in entered} == entered
-runs = itertools.groupby(texts, lambda text: text.get("class"))
-assert [" ".join(text.text for text in run) for kind, run in runs if kind == "spelling"] == spellings
+run("--spelling", "--out", "spelled")
+spelled = texts_of(read_pages("spelled"))
+assert tiers(spelled) == entered
+groups = itertools.groupby(spelled, lambda text: text[0])
+assert [" ".join(content for _, content in group) for kind, group in groups if kind == "spelling"] == spellings
 
 # Each answer is printed, and has a blank with its number. Only punctuation is left of the text.
-hide = [os.environ["PROGRAM"], "--hide", "quechua,gloss,translation"]
-subprocess.run(hide + ["--out", "pages"], input=lesson.encode(), check=True)
-printed = subprocess.run(hide + ["--answers"], input=lesson.encode(), check=True, capture_output=True)
-sheet = [line.split(" ") for line in printed.stdout.decode().splitlines()]
+hide = ["--hide", "quechua,gloss,translation"]
+sheet = [line.split(" ") for line in run(*hide, "--answers").splitlines()]
 assert [line[0] for line in sheet] == [f"({number})" for number in range(1, 502)]
 cores = [text.strip('-=<>"]') for tier in entered.values() for text in tier]
 assert sorted(answer for line in sheet for answer in line[2::2]) == sorted(filter(None, cores))
 
-numbers = []
-for page in pathlib.Path("pages").glob("practice-*.svg"):
-    for text in ElementTree.parse(page).getroot().iter("{http://www.w3.org/2000/svg}text"):
-        if text.get("class") == "blank_number":
-            numbers.append(text.text)
-        elif text.get("class") in shown:
-            assert not any(c.isalnum() for c in text.text), page
-
-assert sorted(numbers) == sorted(number for line in sheet for number in line[1::2])
+run(*hide, "--out", "pages")
+practice = texts_of(read_pages("pages", "practice-*.svg"))
+assert sorted(of_class(practice, "blank_number")) == sorted(number for line in sheet for number in line[1::2])
+assert not any(c.isalnum() for tier in tiers(practice).values() for text in tier for c in text)
