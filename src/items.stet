@@ -1,8 +1,32 @@
-// Measures and draws a part, a gloss or a word, which may be a blank.
+// What every page is made of: parts, glosses and words, any of which may be a blank. This measures
+// and draws them too.
 import markup
+import ./breaks { Link }
 import ./font { Style }
-import ./practice { Blank, Item }
 import ./svg { Pen }
+
+// `before` and `after` are the punctuation and symbols that stay beside it.
+pub data Blank { before: Text, number: Size, after: Text }
+
+// What's shown of a part, a gloss or a word.
+pub type Item = text(Text) | blank(Blank)
+
+// What's shown of a part and its gloss.
+pub data Pair { form: Item, gloss: Item, is_suffix: Bool }
+
+// All that a page may know of a sentence. It holds no answers, so a page can't give one away.
+pub type View {
+  pub readonly parts: List<Pair>,
+  pub readonly words: List<Item>,
+  pub readonly links: List<Link>,
+}
+  claim breaks.are_within(@links, @parts.size, @words.size)
+
+pub fn View.new(take parts: List<Pair>, take words: List<Item>, links: [Link]) -> View {
+  proved require breaks.are_within(links, parts.size, words.size)
+
+  View { parts, words, links }
+}
 
 const rule_length = 96
 const gap = 2  // This keeps a blank's number and punctuation off its ruled line.

@@ -1,7 +1,7 @@
 // Decides what a page shows of each sentence, and takes out the answers that blanks stand in for.
 import unicode
 import ./abbreviations { Glossary }
-import ./breaks { Link }
+import ./items { Blank, Item, Pair, View }
 import ./lesson { Lesson, Sentence }
 import ./punctuation { is_punctuation_or_symbol }
 
@@ -10,23 +10,6 @@ pub type Tier = quechua | gloss | translation
 // With no tiers, nothing is hidden, as on a study page. `only` has the abbreviations to drill, in
 // NFC as a Glossary gives them.
 pub data Hiding { tiers: List<Tier> = [], only: List<Text>? = none }
-
-// `before` and `after` are the punctuation and symbols that stay beside it.
-pub data Blank { before: Text, number: Size, after: Text }
-
-// What's shown of a part, a gloss or a word.
-pub type Item = text(Text) | blank(Blank)
-
-// What's shown of a part and its gloss.
-pub data Pair { form: Item, gloss: Item, is_suffix: Bool }
-
-// All that a page may know of a sentence. It holds no answers, so a page can't give one away.
-pub type View {
-  pub readonly parts: List<Pair>,
-  pub readonly words: List<Item>,
-  pub readonly links: List<Link>,
-}
-  claim breaks.are_within(@links, @parts.size, @words.size)
 
 // The first answer belongs in blank 1, and so on.
 pub data Exercise { view: View, answers: List<Text> }
@@ -201,7 +184,7 @@ pub fn exercise(sentence: Sentence, hiding: Hiding, glossary: Glossary) -> Exerc
     Pair { form: forms[at], gloss: glosses[at], is_suffix: sentence.parts[at].is_suffix }
   })
 
-  Exercise { view: View { parts, words, links: sentence.links }, answers: taken }
+  Exercise { view: View(parts, words, sentence.links), answers: taken }
 }
 
 // Says why a lesson can't be practiced in the way that was asked for.

@@ -1,9 +1,8 @@
 // Spaces the three tiers of a sentence, and sets them in rows. All sizes are in pixels.
 import ./breaks { Line, Shape, Span, are_apart, width_of }
 import ./bundles { Bundle }
-import ./items
+import ./items { Item, Pair, View }
 import ./lesson { Mistake, Sentence }
-import ./practice { Item, Pair, View }
 
 // The room for one end of a bundle. It's kept whether or not a marker is needed there, so that no
 // width depends on where the breaks fall.

@@ -1,5 +1,6 @@
 import ./font { Style }
 import ./lesson { Lesson }
+import ./practice
 import ./samples { lesson_of }
 
 // Spaces a lesson's first sentence as for a study page.

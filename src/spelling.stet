@@ -3,10 +3,11 @@ part proofs/spelling
 
 import unicode
 import ./abbreviations { Glossary }
+import ./items { Pair }
 import ./joining
 import ./lesson { Sentence }
 import ./parts { Part }
-import ./practice { Hiding, Pair }
+import ./practice { Hiding }
 import ./punctuation { is_punctuation }
 
 fn has_only_punctuation(text: Str) -> Bool {
