@@ -7,6 +7,7 @@ import ./lesson
 import ./pages { Paper, Pixels }
 import ./practice { Hiding, Tier }
 import ./spacing { Spaced }
+import ./worksheets
 
 const a4_width = 794
 const a4_height = 1123
@@ -138,10 +139,10 @@ fn run(options: Options) {
 
   input = io.reader_or_stdin(options.file?.path()).read_all()
   source = lesson.read(lesson.decode(input))
-  answers = if options.hide is none { [] } else { practice.answers(source, options.hiding()) }
+  answers = if options.hide is none { [] } else { worksheets.answers(source, options.hiding()) }
   if options.answers {
     report(options, source.warnings())
-    io.write_stdout(practice.answer_sheet(answers))
+    io.write_stdout(worksheets.answer_sheet(answers))
     return
   }
 
@@ -189,7 +190,7 @@ fn main() -> u8 {
         report(options, mistakes.all)
         1
       }
-      practice.Refusal(refusal) => {
+      worksheets.Refusal(refusal) => {
         io.print_error("wordparts: {refusal.message}")
         2
       }

@@ -2,7 +2,7 @@
 import unicode
 import ./abbreviations { Glossary }
 import ./items { Blank, Item, Pair, View }
-import ./lesson { Lesson, Sentence }
+import ./lesson { Sentence }
 import ./punctuation { is_punctuation_or_symbol }
 
 pub type Tier = quechua | gloss | translation
@@ -185,51 +185,4 @@ pub fn exercise(sentence: Sentence, hiding: Hiding, glossary: Glossary) -> Exerc
   })
 
   Exercise { view: View(parts, words, sentence.links), answers: taken }
-}
-
-// Says why a lesson can't be practiced in the way that was asked for.
-pub data Refusal { message: Text }
-
-// A misspelled name would otherwise leave its parts in plain sight.
-fn check_used(names: [Text], source: Lesson) {
-  var used = Set<Text>()
-  for sentence in source.sentences {
-    for it in sentence.parts { used.extend(source.glossary.used_in(it.gloss)) }
-  }
-
-  unused = Set.of(names).difference(used).keys()
-  if not unused.is_empty() {
-    quoted = unused.map(name => "\"{name}\"").join(" or ")
-    fail Refusal { message: "no gloss uses {quoted} as an abbreviation" }
-  }
-}
-
-// Returns the answers of each sentence.
-pub fn answers(source: Lesson, hiding: Hiding) -> List<List<Text>> {
-  claim if succeeds {
-    result.size == source.sentences.size and every at in 0..result.size {
-      result[at] == exercise(source.sentences[at], hiding, source.glossary).answers
-    }
-  }
-
-  if hiding.only is some(names) { check_used(names, source) }
-  found = source.sentences.map(sentence => exercise(sentence, hiding, source.glossary).answers)
-  if found.all(of_sentence => of_sentence.is_empty()) {
-    fail Refusal { message: "nothing would be hidden, so there are no blanks to fill in" }
-  }
-
-  found
-}
-
-// Returns a line such as "(3) [1] 1.POSS [2] 3PL" for each sentence that has a blank.
-pub fn answer_sheet(by_sentence: [List<Text>]) -> Text {
-  var sheet = ""
-  for index, of_sentence in by_sentence {
-    if of_sentence.is_empty() { continue }
-    sheet.add("({index + 1})")
-    for at, answer in of_sentence { sheet.add(" [{at + 1}] {answer}") }
-    sheet.add("\n")
-  }
-
-  sheet
 }

@@ -1,6 +1,8 @@
 import sim
+import ./lesson { Lesson }
 import ./pages { Paper }
 import ./samples { Count, Sample, files_of, lesson_of }
+import ./worksheets
 
 fn first_exercise(entered: Lesson, hiding: Hiding) -> Exercise {
   exercise(entered.sentences[0], hiding, entered.glossary)
@@ -216,7 +218,8 @@ test "the answers are the model's, and written in their blanks they give back th
   drill = any_drill(part_count, word_count) else return
   sample = drill.sample()
   blanks = drill.tiers.flat_map(tier => tier.filter(it => it.is_blank))
-  expect answers(lesson.read(sample.source()), drill.hiding) == [blanks.map(it => it.answer())]
+  expect worksheets.answers(lesson.read(sample.source()), drill.hiding)
+    == [blanks.map(it => it.answer())]
 
   page = samples.filled_page_of(sample.source(), 300 + Sim.below(900), drill.hiding)
   expect page.texts(:form) == sample.forms

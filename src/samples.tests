@@ -4,6 +4,7 @@ import ./lesson { Lesson }
 import ./pages { Paper, Pixels }
 import ./pictures { Picture }
 import ./practice { Hiding, Tier }
+import ./worksheets
 
 // Reads a lesson that has one sentence.
 pub fn lesson_of(quechua: Str, gloss: Str, translation: Str = "w", links: Str = ";") -> Lesson {
@@ -133,7 +134,7 @@ pub fn page_of(source: Str, width: Pixels, hiding: Hiding = Hiding {}) -> Pictur
 pub fn filled_page_of(source: Str, width: Pixels, hiding: Hiding) -> Picture {
   page = page_of(source, width, hiding)
   if hiding.tiers.is_empty() { return page }
-  printed = practice.answer_sheet(practice.answers(lesson.read(source), hiding)).words().list()
+  printed = worksheets.answer_sheet(worksheets.answers(lesson.read(source), hiding)).words().list()
   var answers = Map<Text, Text>()
   for at in 1..printed.size by 2 { answers[printed[at]] = printed[at + 1] }
   expect page.texts(:blank_number).sorted() == answers.keys().sorted()
