@@ -1,9 +1,9 @@
-// Decides what a page shows of each sentence, and takes out the answers that blanks stand in for.
-import unicode
+// Makes an exercise of a sentence, by putting numbered blanks in place of its answers.
 import ./abbreviations { Glossary }
+import ./answers { find_answer }
+import ./drills
 import ./items { Blank, Item, Pair, View }
 import ./lesson { Sentence }
-import ./punctuation { is_punctuation_or_symbol }
 
 pub type Tier = quechua | gloss | translation
 
@@ -13,45 +13,6 @@ pub data Hiding { tiers: List<Tier> = [], only: List<Text>? = none }
 
 // The first answer belongs in blank 1, and so on.
 pub data Exercise { view: View, answers: List<Text> }
-
-// Returns the position of each round or square bracket's partner. Whatever has none is its own.
-fn partners_of(graphemes: [Str]) -> List<Size> {
-  var partners = List<Size>.filled_by(graphemes.size, at => at)
-  for (opening, closing) in [("(", ")"), ("[", "]")] {
-    var unclosed = List<Size>()
-    for at, grapheme in graphemes {
-      if grapheme.contains(opening) { unclosed.push(at) }
-      if grapheme.contains(closing) and unclosed.pop() is some(opened) { partners.swap(opened, at) }
-    }
-  }
-
-  partners
-}
-
-fn is_wordlike(grapheme: Str) -> Bool { not is_punctuation_or_symbol(grapheme.char_list()[0]) }
-
-// Returns where the answer starts and ends, or none if `typed` has only punctuation and symbols.
-// This goes by graphemes, or the invisible characters within an emoji would be an answer.
-fn find_answer(typed: Str) -> (Size, Size)? {
-  graphemes = unicode.graphemes(typed).list()
-  var start = try graphemes.find_where(grapheme => is_wordlike(grapheme))
-  var end = 1 + try graphemes.find_last_where(grapheme => is_wordlike(grapheme))
-
-  // The answer grows to take in its brackets' partners, and then those of any that came with them.
-  partners = partners_of(graphemes)
-  var wanted = copy partners[start..end]
-  while wanted.pop() is some(at) {
-    if at < start {
-      wanted.extend(partners[at..start])
-      start = at
-    } else if at >= end {
-      wanted.extend(partners[end..at + 1])
-      end = at + 1
-    }
-  }
-
-  (graphemes[..start].sum(it => it.size), graphemes[..end].sum(it => it.size))
-}
 
 // With any blank filled in from `written`, the item is just what was typed.
 spec fn reads_as(item: Item, written: [Text], typed: [u8]) -> Bool {
@@ -99,38 +60,6 @@ fn show_tier(typed: [Text], is_hidden: Bool, picked: [Bool], edit taken: List<Te
   items
 }
 
-// Says of each part and each word whether it's to be a blank, if its tier is hidden.
-data Picked { parts: List<Bool>, words: List<Bool> }
-
-fn pick(sentence: Sentence, only: List<Text>?, glossary: Glossary) -> Picked {
-  claim result.parts.size == sentence.parts.size and result.words.size == sentence.words.size
-  claim every at in 0..sentence.parts.size {
-    result.parts[at] == match only {
-      some(wanted) => any name in glossary.used_in(sentence.parts[at].gloss) { wanted.has(name) }
-      none => true
-    }
-  }
-
-  claim every at in 0..sentence.words.size {
-    result.words[at]
-      == (only is none
-        or any link in sentence.links { link.word == at and result.parts[link.part] })
-  }
-
-  names = only else return Picked {
-    parts: sentence.parts.map(_ => true),
-    words: sentence.words.map(_ => true),
-  }
-
-  parts = sentence.parts.map(it => glossary.used_in(it.gloss).any(name => names.has(name)))
-  var words = List.filled(sentence.words.size, false)
-  for link in sentence.links {
-    if parts[link.part] { words[link.word] = true }
-  }
-
-  Picked { parts, words }
-}
-
 pub fn exercise(sentence: Sentence, hiding: Hiding, glossary: Glossary) -> Exercise {
   spec view = result.view
   claim view.parts.size == sentence.parts.size and view.words.size == sentence.words.size
@@ -152,7 +81,7 @@ pub fn exercise(sentence: Sentence, hiding: Hiding, glossary: Glossary) -> Exerc
     == range_list(1, result.answers.size + 1)
 
   // All that was asked for is hidden if it has an answer, and nothing else is.
-  spec wanted = pick(sentence, hiding.only, glossary)
+  spec wanted = drills.pick(sentence, hiding.only, glossary)
   claim every at, it in sentence.parts {
     (view.parts[at].form is :blank(_))
         == (hiding.tiers.has(:quechua) and wanted.parts[at] and find_answer(it.form) is not none)
@@ -165,7 +94,7 @@ pub fn exercise(sentence: Sentence, hiding: Hiding, glossary: Glossary) -> Exerc
       == (hiding.tiers.has(:translation) and wanted.words[at] and find_answer(word) is not none)
   }
 
-  picked = pick(sentence, hiding.only, glossary)
+  picked = drills.pick(sentence, hiding.only, glossary)
   var taken = List<Text>()
   forms = show_tier(
     sentence.parts.map(it => it.form),

@@ -1,4 +1,5 @@
 // Makes an exercise of each of a lesson's sentences, or says why it can't, and lists the answers.
+import ./drills
 import ./lesson { Lesson }
 import ./practice { Hiding, exercise }
 
@@ -7,12 +8,7 @@ pub data Refusal { message: Text }
 
 // A misspelled name would otherwise leave its parts in plain sight.
 fn check_used(names: [Text], source: Lesson) {
-  var used = Set<Text>()
-  for sentence in source.sentences {
-    for it in sentence.parts { used.extend(source.glossary.used_in(it.gloss)) }
-  }
-
-  unused = Set.of(names).difference(used).keys()
+  unused = drills.unused_names(names, source)
   if not unused.is_empty() {
     quoted = unused.map(name => "\"{name}\"").join(" or ")
     fail Refusal { message: "no gloss uses {quoted} as an abbreviation" }
