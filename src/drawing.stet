@@ -3,8 +3,8 @@ import markup
 import ./breaks { Span }
 import ./items
 import ./spacing { Cell, Row, middle }
+import ./strands { End, Strand }
 import ./svg { Block, Pen }
-import ./ties { End, Tie }
 
 const marker_radius = 8
 const marker_height = 20
@@ -16,7 +16,7 @@ const palette: List<Text> = [
   "#5d7a12",
 ]
 
-fn color_of(tie: Tie) -> Str { palette[tie.bundle_index % palette.size] }
+fn color_of(strand: Strand) -> Str { palette[strand.bundle_index % palette.size] }
 
 // The baselines of the parts and glosses are measured from the top of the cells, and that of the
 // words from the top of their bars.
@@ -46,19 +46,19 @@ fn Side.new(ends: [List<End>], edge: Int, direction: Int) -> Side {
   Side { edge, marker: edge + direction * (marker_height - marker_radius), fan, trunk }
 }
 
-// Returns where a tie's trunk meets its parts and its words, or none if it has no link on this row.
-// It joins the nearest two ends, so no two trunks begin or end at one point.
-fn trunk_of(tie: Tie) -> (Int, Int)? {
-  pairs = tie.part_ends.flat_map(top => {
-    tie.word_ends.map(bottom => (Int(middle(top.span)), Int(middle(bottom.span))))
+// Returns where a strand's trunk meets its parts and its words, or none if it has no link on this
+// row. It joins the nearest two ends, so no two trunks begin or end at one point.
+fn trunk_of(strand: Strand) -> (Int, Int)? {
+  pairs = strand.part_ends.flat_map(top => {
+    strand.word_ends.map(bottom => (Int(middle(top.span)), Int(middle(bottom.span))))
   })
 
   pairs.min_by(pair => (pair.0 - pair.1).abs())
 }
 
 // Trunks that travel far get more height, so that they cross at an angle that the eye can follow.
-fn trunk_height(row_ties: [Tie]) -> Int {
-  runs = row_ties.filter_map(tie => trunk_of(tie)).map(pair => (pair.0 - pair.1).abs())
+fn trunk_height(row_strands: [Strand]) -> Int {
+  runs = row_strands.filter_map(strand => trunk_of(strand)).map(pair => (pair.0 - pair.1).abs())
   longest = runs.max() else return 4
   24 + min(longest / 7, 66)
 }
@@ -76,15 +76,15 @@ fn draw_branch(end: End, side: Side, trunk_x: Int) -> Html {
   "<path class='branch' d='{path}'/>\n"
 }
 
-fn draw_lines(tie: Tie, top: Side, bottom: Side) -> List<Html> {
-  (top_x, bottom_x) = trunk_of(tie) else return []
+fn draw_lines(strand: Strand, top: Side, bottom: Side) -> List<Html> {
+  (top_x, bottom_x) = trunk_of(strand) else return []
   path = "M{top_x} {top.trunk} {curve((top_x, top.trunk), (bottom_x, bottom.trunk))}"
-  thickness = if tie.part_ends.size + tie.word_ends.size > 2 { "2.4" } else { "1.4" }
-  branches = tie.part_ends.map(end => draw_branch(end, top, top_x))
-    + tie.word_ends.map(end => draw_branch(end, bottom, bottom_x))
+  thickness = if strand.part_ends.size + strand.word_ends.size > 2 { "2.4" } else { "1.4" }
+  branches = strand.part_ends.map(end => draw_branch(end, top, top_x))
+    + strand.word_ends.map(end => draw_branch(end, bottom, bottom_x))
   [
     """
-      <g fill='none' stroke='{color_of(tie)}' stroke-width='1.4' stroke-linecap='round'>
+      <g fill='none' stroke='{color_of(strand)}' stroke-width='1.4' stroke-linecap='round'>
       <path class='trunk' d='{path}' stroke-width='{thickness}'/>
       {branches}</g>
 
@@ -92,14 +92,14 @@ fn draw_lines(tie: Tie, top: Side, bottom: Side) -> List<Html> {
   ]
 }
 
-fn draw_markers(tie: Tie, ends: [End], side: Side) -> List<Html> {
+fn draw_markers(strand: Strand, ends: [End], side: Side) -> List<Html> {
   ends.filter(end => end.is_cut).map(end => {
     x = middle(end.span)
     pen = Pen { style: :marker, x, y: side.marker + 4, anchor: :middle, color: "white" }
     marker: Html = """
-      <path class='stub' d='M{x} {side.edge} V{side.marker}' stroke='{color_of(tie)}' stroke-width='1.4'/>
-      <circle cx='{x}' cy='{side.marker}' r='{marker_radius}' fill='{color_of(tie)}'/>
-      {pen.write(tie.marker, 2 * marker_radius - 3)}
+      <path class='stub' d='M{x} {side.edge} V{side.marker}' stroke='{color_of(strand)}' stroke-width='1.4'/>
+      <circle cx='{x}' cy='{side.marker}' r='{marker_radius}' fill='{color_of(strand)}'/>
+      {pen.write(strand.marker, 2 * marker_radius - 3)}
       """
     marker
   })
@@ -112,9 +112,9 @@ fn draw_bar(span: Span, y: Int, color: Str) -> Html {
 }
 
 // The part and its gloss are centered on the same x.
-fn draw_cell(cell: Cell, row_ties: [Tie], baselines: Baselines) -> List<Html> {
-  tie = row_ties.first_where(it => it.part_ends.any(end => end.span == cell.span))
-  color = if tie is some(linked) { color_of(linked) } else { svg.faint_ink }
+fn draw_cell(cell: Cell, row_strands: [Strand], baselines: Baselines) -> List<Html> {
+  strand = row_strands.first_where(it => it.part_ends.any(end => end.span == cell.span))
+  color = if strand is some(linked) { color_of(linked) } else { svg.faint_ink }
   x = middle(cell.span)
   width = cell.span.right - cell.span.left
   [
@@ -124,22 +124,23 @@ fn draw_cell(cell: Cell, row_ties: [Tie], baselines: Baselines) -> List<Html> {
   ]
 }
 
-pub fn draw_row(row: Row, row_ties: [Tie]) -> Block {
+pub fn draw_row(row: Row, row_strands: [Strand]) -> Block {
   baselines = Baselines(row)
-  word_ends = row_ties.map(tie => tie.word_ends)
+  word_ends = row_strands.map(strand => strand.word_ends)
   top = Side(
-    row_ties.map(tie => tie.part_ends),
+    row_strands.map(strand => strand.part_ends),
     if row.cells.is_empty() { 0 } else { baselines.cell_height() },
     1,
   )
   bottom_depth = Side(word_ends, 0, 1).trunk
-  bottom = Side(word_ends, top.trunk + trunk_height(row_ties) + bottom_depth, -1)
+  bottom = Side(word_ends, top.trunk + trunk_height(row_strands) + bottom_depth, -1)
 
-  var shapes = row.cells.flat_map(cell => draw_cell(cell, row_ties, baselines))
-  for tie in row_ties {
-    shapes += draw_lines(tie, top, bottom)
-    shapes += tie.word_ends.map(end => draw_bar(end.span, bottom.edge, color_of(tie)))
-    shapes += draw_markers(tie, tie.part_ends, top) + draw_markers(tie, tie.word_ends, bottom)
+  var shapes = row.cells.flat_map(cell => draw_cell(cell, row_strands, baselines))
+  for strand in row_strands {
+    shapes += draw_lines(strand, top, bottom)
+    shapes += strand.word_ends.map(end => draw_bar(end.span, bottom.edge, color_of(strand)))
+    shapes += draw_markers(strand, strand.part_ends, top)
+      + draw_markers(strand, strand.word_ends, bottom)
   }
 
   for word in row.words {

@@ -8,8 +8,8 @@ import ./lesson { Lesson, Mistake, Mistakes }
 import ./practice { Hiding }
 import ./spacing { Spaced }
 import ./spelling
+import ./strands
 import ./svg { Block, Pen }
-import ./ties
 
 // A page's width or height.
 pub type Pixels = Int where 300 <= it <= 10_000
@@ -104,23 +104,23 @@ fn strips_of(
     identical(result[at].spelling, if at == 0 { spelled } else { none })
       and identical(
         result[at].block,
-        drawing.draw_row(sentence.rows[at], ties.by_row(sentence)[at]),
+        drawing.draw_row(sentence.rows[at], strands.by_row(sentence)[at]),
       )
   }
 
   var strips = List<Strip>()
-  for index, row_ties in ties.by_row(sentence) {
+  for index, row_strands in strands.by_row(sentence) {
     row = sentence.rows[index]
     strips.push(Strip {
       spelling: if index == 0 { spelled } else { none },
-      block: drawing.draw_row(row, row_ties),
+      block: drawing.draw_row(row, row_strands),
       sentence_number,
       row_index: index,
       abbreviations: row.cells.flat_map(cell => match cell.part.gloss {
         :text(gloss) => glossary.used_in(gloss)
         :blank(_) => []
       }),
-      has_markers: row_ties.any(tie => not tie.marker.is_empty()),
+      has_markers: row_strands.any(strand => not strand.marker.is_empty()),
     })
   }
 

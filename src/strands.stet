@@ -1,4 +1,5 @@
-// Works out where each bundle touches a row, and which of its ends need a marker.
+// Divides each bundle into a strand for each row that it touches, and says which of its ends need a
+// marker.
 import ./breaks { Line, Span }
 import ./bundles { Bundle }
 import ./spacing { Row, Spaced }
@@ -7,7 +8,7 @@ import ./spacing { Row, Spaced }
 pub data End { span: Span, is_cut: Bool }
 
 // The share of a bundle that lies on one row. `marker` is the same on every row.
-pub data Tie { bundle_index: Size, marker: Text, part_ends: List<End>, word_ends: List<End> }
+pub data Strand { bundle_index: Size, marker: Text, part_ends: List<End>, word_ends: List<End> }
 
 // Reads a marker as a number, with 1 for "a". No two markers that differ in this can be alike.
 spec fn rank(marker: [u8]) -> Int {
@@ -76,9 +77,9 @@ fn share_of_word(span: Span, word: Size, bundled: [Bundle], bundle_index: Size) 
   }
 }
 
-// The tie has an end for each of the bundle's parts and words on the line, and that's cut just if
-// it has a link to another line.
-spec fn shows(it: Tie, bundle: Bundle, line: Line) -> Bool {
+// The strand has an end for each of the bundle's parts and words on the line, and that's cut just
+// if it has a link to another line.
+spec fn shows(it: Strand, bundle: Bundle, line: Line) -> Bool {
   it.part_ends.size == bundle.parts.count(index => line.has_part(index))
     and it.word_ends.size == bundle.words.count(index => line.has_word(index))
     and every end in it.part_ends {
@@ -89,7 +90,7 @@ spec fn shows(it: Tie, bundle: Bundle, line: Line) -> Bool {
     }
 }
 
-fn tie(row: Row, bundled: [Bundle], bundle_index: Size, marker: Str) -> Tie {
+fn strand(row: Row, bundled: [Bundle], bundle_index: Size, marker: Str) -> Strand {
   claim result.bundle_index == bundle_index and result.marker == marker
   claim bundle_index < bundled.size and shows(result, bundled[bundle_index], row.line)
 
@@ -106,13 +107,13 @@ fn tie(row: Row, bundled: [Bundle], bundle_index: Size, marker: Str) -> Tie {
     is_cut: parts.size < bundle.parts.size,
   })
 
-  Tie { bundle_index, marker, part_ends, word_ends }
+  Strand { bundle_index, marker, part_ends, word_ends }
 }
 
-// There's a tie for each bundle that touches the line, with that bundle's marker.
-spec fn are_ties_of(ties: [Tie], bundled: [Bundle], names: [Text], line: Line) -> Bool {
+// There's a strand for each bundle that touches the line, with that bundle's marker.
+spec fn are_strands_of(strands: [Strand], bundled: [Bundle], names: [Text], line: Line) -> Bool {
   names.size == bundled.size
-    and every it in ties {
+    and every it in strands {
       it.bundle_index < bundled.size
         and it.marker == names[it.bundle_index]
         and shows(it, bundled[it.bundle_index], line)
@@ -120,34 +121,34 @@ spec fn are_ties_of(ties: [Tie], bundled: [Bundle], names: [Text], line: Line) -
     and every at in 0..bundled.size {
       touches = bundled[at].parts.any(index => line.has_part(index))
         or bundled[at].words.any(index => line.has_word(index))
-      touches == any it in ties { it.bundle_index == at }
+      touches == any it in strands { it.bundle_index == at }
     }
 }
 
-fn ties_of(row: Row, bundled: [Bundle], names: [Text]) -> List<Tie> {
+fn strands_of(row: Row, bundled: [Bundle], names: [Text]) -> List<Strand> {
   proved require names.size == bundled.size
-  claim are_ties_of(result, bundled, names, row.line)
+  claim are_strands_of(result, bundled, names, row.line)
 
-  var ties = List<Tie>()
+  var strands = List<Strand>()
   for index, name in names {
-    invariant are_ties_of(ties, bundled[..index], names[..index], row.line)
+    invariant are_strands_of(strands, bundled[..index], names[..index], row.line)
 
-    found = tie(row, bundled, index, name)
-    if found.part_ends.size + found.word_ends.size > 0 { ties.push(found) }
+    found = strand(row, bundled, index, name)
+    if found.part_ends.size + found.word_ends.size > 0 { strands.push(found) }
   }
 
-  ties
+  strands
 }
 
-// Returns the ties of each of the sentence's rows.
-pub fn by_row(sentence: Spaced) -> List<List<Tie>> {
+// Returns the strands of each of the sentence's rows.
+pub fn by_row(sentence: Spaced) -> List<List<Strand>> {
   claim result.size == sentence.rows.size
   claim every at in 0..result.size {
-    are_ties_of(result[at], sentence.bundles, markers(sentence), sentence.rows[at].line)
+    are_strands_of(result[at], sentence.bundles, markers(sentence), sentence.rows[at].line)
   }
 
   names = markers(sentence)
-  sentence.rows.map(row => ties_of(row, sentence.bundles, names))
+  sentence.rows.map(row => strands_of(row, sentence.bundles, names))
 }
 
 expect [0, 25, 26, 27, 701, 702].map(n => letters(n)) == ["a", "z", "aa", "ab", "zz", "aaa"]
