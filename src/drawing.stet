@@ -10,6 +10,11 @@ const marker_radius = 8
 const marker_height = 20
 const fan_height = 14
 
+// These are measured from the top of a row that has no blank.
+pub const form_baseline = 19
+pub const gloss_baseline = form_baseline + gloss_drop
+const gloss_drop = 17
+
 // Each is dark enough to carry a marker's white letter.
 const palette: List<Text> = [
   "#1f66b3", "#c8500f", "#1d8049", "#8a45b5", "#c42b5a", "#0b7f8c", "#8f6b00", "#4a4fc4", "#7d4a35",
@@ -24,8 +29,8 @@ data Baselines { form: Int, gloss: Int, word: Int }
 
 // A tier that has a blank stands lower, to leave 26 clear pixels for handwriting.
 fn Baselines.new(row: Row) -> Baselines {
-  form = if row.cells.any(cell => cell.part.form is :blank(_)) { 26 } else { 19 }
-  gloss = form + if row.cells.any(cell => cell.part.gloss is :blank(_)) { 30 } else { 17 }
+  form = if row.cells.any(cell => cell.part.form is :blank(_)) { 26 } else { form_baseline }
+  gloss = form + if row.cells.any(cell => cell.part.gloss is :blank(_)) { 30 } else { gloss_drop }
   word = if row.words.any(word => word.item is :blank(_)) { 28 } else { 18 }
   Baselines { form, gloss, word }
 }
@@ -38,12 +43,23 @@ fn Baselines.word_height(self) -> Int { @word + 4 }
 // and then fans in to its trunk.
 data Side { edge: Int, marker: Int, fan: Int, trunk: Int }
 
+fn room_for_markers(ends: [List<End>]) -> Int {
+  if ends.any(group => group.any(end => end.is_cut)) { marker_height } else { 2 }
+}
+
+// Returns the distance from a side's edge to its trunks.
+fn side_depth(ends: [List<End>]) -> Int {
+  room_for_markers(ends) + if ends.any(group => group.size > 1) { fan_height } else { 0 }
+}
+
 // `direction` is 1 if the links run down from the edge, and -1 if they run up.
 fn Side.new(ends: [List<End>], edge: Int, direction: Int) -> Side {
-  has_markers = ends.any(group => group.any(end => end.is_cut))
-  fan = edge + direction * if has_markers { marker_height } else { 2 }
-  trunk = fan + direction * if ends.any(group => group.size > 1) { fan_height } else { 0 }
-  Side { edge, marker: edge + direction * (marker_height - marker_radius), fan, trunk }
+  Side {
+    edge,
+    marker: edge + direction * (marker_height - marker_radius),
+    fan: edge + direction * room_for_markers(ends),
+    trunk: edge + direction * side_depth(ends),
+  }
 }
 
 // Returns where a strand's trunk meets its parts and its words, or none if it has no link on this
@@ -132,8 +148,9 @@ pub fn draw_row(row: Row, row_strands: [Strand]) -> Block {
     if row.cells.is_empty() { 0 } else { baselines.cell_height() },
     1,
   )
-  bottom_depth = Side(word_ends, 0, 1).trunk
-  bottom = Side(word_ends, top.trunk + trunk_height(row_strands) + bottom_depth, -1)
+
+  // The words' side is measured up from its edge, so that edge is its whole depth below the trunks.
+  bottom = Side(word_ends, top.trunk + trunk_height(row_strands) + side_depth(word_ends), -1)
 
   var shapes = row.cells.flat_map(cell => draw_cell(cell, row_strands, baselines))
   for strand in row_strands {

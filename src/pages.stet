@@ -143,9 +143,13 @@ fn Page.body(self, width: Pixels) -> Block {
     }
 
     if index == 0 or strip.begins_sentence() {
-      baseline = if strip.spelling is none { 19 } else { Style.spelling.pixels }
+      // The number is level with the spelling or the parts, and "cont." with the glosses. Neither
+      // follows a tier down when it's lowered for a blank.
+      baseline = if strip.spelling is none { drawing.form_baseline } else { Style.spelling.pixels }
       body.shapes.push(gutter_note("({strip.sentence_number})", body.height + baseline))
-      if not strip.begins_sentence() { body.shapes.push(gutter_note("cont.", body.height + 36)) }
+      if not strip.begins_sentence() {
+        body.shapes.push(gutter_note("cont.", body.height + drawing.gloss_baseline))
+      }
     }
 
     if strip.spelling is some(spelled) { body.append(spelled) }
