@@ -4,7 +4,8 @@ import io
 import unicode
 import ./breaks
 import ./lesson
-import ./pages { Paper, Pixels }
+import ./pages
+import ./papers { Paper, Pixels }
 import ./practice { Hiding, Tier }
 import ./spacing { Spaced }
 import ./worksheets
@@ -129,7 +130,7 @@ fn run(options: Options) {
     paper.width == options.width
       and with_spelling == options.spelling
       and (any lesson.read(_) returned entered { identical(entered, source) })
-      and any pages.space_sentences(spaced_source, width, hiding) returned spaced {
+      and any spacing.space_sentences(spaced_source, width, hiding) returned spaced {
         identical(spaced_source, source)
           and width == paper.width
           and spaced == sentences
@@ -146,7 +147,7 @@ fn run(options: Options) {
     return
   }
 
-  sentences = pages.space_sentences(source, options.width, options.hiding())
+  sentences = spacing.space_sentences(source, options.width, options.hiding())
   report(options, source.warnings())
   if options.out is some(folder) {
     paper = Paper { width: options.width, height: options.height else a4_height }

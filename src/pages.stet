@@ -4,62 +4,17 @@ import ./abbreviations { Glossary }
 import ./drawing
 import ./font { Style }
 import ./key
-import ./lesson { Lesson, Mistake, Mistakes }
+import ./lesson { Lesson }
+import ./papers { Paper, Pixels, gutter, line_width, margin }
 import ./practice { Hiding }
 import ./spacing { Spaced }
 import ./spelling
 import ./strands
 import ./svg { Block, Pen }
 
-// A page's width or height.
-pub type Pixels = Int where 300 <= it <= 10_000
-
-const margin = 40
-const gutter = 32  // Sentence numbers hang here, to the left of the rows.
 const gap_below_spelling = 10
 const gap_between_rows = 26
 const gap_between_sentences = 40
-
-fn line_width(page_width: Pixels) -> Size { page_width - 2 * margin - gutter }
-
-pub fn space_sentences(
-  source: Lesson,
-  page_width: Pixels,
-  hiding: Hiding = Hiding {},
-) -> List<Spaced> {
-  // A line has all of the page but two margins of 40 and a gutter of 32. These numbers are
-  // written out so that the claims don't follow a slip in `line_width`.
-  spec room = page_width - 112
-  claim succeeds == every sentence in source.sentences {
-    spacing.space(practice.exercise(sentence, hiding, source.glossary).view, room) succeeds
-  }
-
-  claim if succeeds {
-    result.size == source.sentences.size and every at in 0..result.size {
-      result[at] == spacing.space(
-        practice.exercise(source.sentences[at], hiding, source.glossary).view,
-        room,
-      )
-    }
-  }
-
-  var spaced = List<Spaced>(), mistakes = List<Mistake>()
-  for at, sentence in source.sentences {
-    // Until there's a mistake, each sentence so far has its place in the list.
-    invariant if mistakes.is_empty() { spaced.size == at }
-
-    view = practice.exercise(sentence, hiding, source.glossary).view
-    spaced.push(spacing.space(view, line_width(page_width))) catch too_wide {
-      mistakes.push(too_wide.mistake(sentence))
-    }
-  }
-
-  if not mistakes.is_empty() { fail Mistakes { all: mistakes } }
-  spaced
-}
-
-// With no height, there's one page, which is as tall as it has to be.
-pub data Paper { width: Pixels, height: Pixels? }
 
 // A drawn row, and what the foot of its page has to explain. A sentence's spelling is in the strip
 // of its first row, so that the two can't be parted.
@@ -288,8 +243,8 @@ pub proof fn gives_nothing_away(
       == practice.exercise(other.sentences[at], hiding, other.glossary).view
   }
 
-  claim if space_sentences(one, paper.width, hiding) returns these {
-    if space_sentences(other, paper.width, hiding) returns those {
+  claim if spacing.space_sentences(one, paper.width, hiding) returns these {
+    if spacing.space_sentences(other, paper.width, hiding) returns those {
       draw(one, these, paper, with_spelling) == draw(other, those, paper, with_spelling)
     }
   }

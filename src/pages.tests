@@ -125,18 +125,6 @@ test "a sentence takes no more rows than the room between the margins calls for"
     == max(lines_needed(cells, gaps, room), lines_needed(words, words.map(_ => 6.0), room))
 }
 
-test "every sentence with an item that's too wide is reported, until the page is wide enough" {
-  wide = "quechua: a\ngloss: a\ntranslation: {"W".repeat(20)}\n"
-  entered = lesson.read(wide + tall_sentence(["a"]) + wide)
-  message = "\"{"W".repeat(20)}\" needs a page that's 115 pixels wider"
-  expect space_sentences(entered, 300) fails Mistakes {
-    all: [Mistake { line_number: 1, message }, Mistake { line_number: 7, message }],
-  }
-
-  expect space_sentences(entered, 414) fails Mistakes { .. }
-  expect space_sentences(entered, 415).size == 3
-}
-
 test "markers go on past z and over pages, and start again in each sentence" {
   var bearers = List<(Text, Text)>()
   for page in pages_of(all_cut(28) + all_cut(2), Paper { width: 300, height: 600 }) {

@@ -1,6 +1,6 @@
 import sim
 import ./lesson { Lesson }
-import ./pages { Paper }
+import ./papers { Paper }
 import ./samples { Count, Sample, files_of, lesson_of }
 import ./worksheets
 

@@ -1,9 +1,11 @@
 // Makes up lessons for the tests, and draws them.
 import sim
 import ./lesson { Lesson }
-import ./pages { Paper, Pixels }
+import ./pages
+import ./papers { Paper, Pixels }
 import ./pictures { Picture }
 import ./practice { Hiding, Tier }
+import ./spacing
 import ./worksheets
 
 // Reads a lesson that has one sentence.
@@ -114,7 +116,7 @@ pub fn files_of(
   with_spelling: Bool = false,
 ) -> List<Text> {
   entered = lesson.read(source)
-  pages.draw(entered, pages.space_sentences(entered, paper.width, hiding), paper, with_spelling)
+  pages.draw(entered, spacing.space_sentences(entered, paper.width, hiding), paper, with_spelling)
 }
 
 pub fn pages_of(

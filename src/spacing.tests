@@ -69,3 +69,15 @@ test "a wide translation starts at the margin, with ordinary gaps" {
   words = space_typed(lesson_of("kan", "be", "there happens to be"), 500).rows[0].words
   expect words[0].span.left == 0 and words[1].span.left - words[0].span.right == 6
 }
+
+test "every sentence with an item that's too wide is reported, until the page is wide enough" {
+  wide = "quechua: a\ngloss: a\ntranslation: {"W".repeat(20)}\n"
+  entered = lesson.read(wide + "quechua: mmmmmmmm\ngloss: a\ntranslation: w\n" + wide)
+  message = "\"{"W".repeat(20)}\" needs a page that's 115 pixels wider"
+  expect space_sentences(entered, 300) fails Mistakes {
+    all: [Mistake { line_number: 1, message }, Mistake { line_number: 7, message }],
+  }
+
+  expect space_sentences(entered, 414) fails Mistakes { .. }
+  expect space_sentences(entered, 415).size == 3
+}
