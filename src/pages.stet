@@ -1,144 +1,16 @@
-// Fills pages with a lesson's sentences, and gives each page its own key.
-import markup
+// Deals a lesson's rows out onto pages.
 import ./abbreviations { Glossary }
-import ./drawing
-import ./font { Style }
-import ./key
 import ./lesson { Lesson }
-import ./papers { Paper, Pixels, gutter, line_width, margin }
+import ./page_drawing { Page, title_block }
+import ./papers { Paper }
 import ./practice { Hiding }
 import ./spacing { Spaced }
-import ./spelling
-import ./strands
-import ./svg { Block, Pen }
-
-const gap_below_spelling = 10
-const gap_between_rows = 26
-const gap_between_sentences = 40
-
-// A drawn row, and what the foot of its page has to explain. A sentence's spelling is in the strip
-// of its first row, so that the two can't be parted.
-data Strip {
-  spelling: Block?,
-  block: Block,
-  sentence_number: Int,
-  row_index: Int,
-  abbreviations: List<Text>,
-  has_markers: Bool,
-}
-
-fn Strip.begins_sentence(self) -> Bool { @row_index == 0 }
-
-data Page { title: Block = Block { height: 0 }, strips: List<Strip> = [] }
-
-fn spelling_block(sentence: Spaced, width: Pixels) -> Block? {
-  claim before spelling.spell(shown) { shown == spacing.all_parts(sentence.rows) }
-  claim before svg.paragraph(written, _, _, _) {
-    last spelling.spell returned spelled and spelled == written
-  }
-
-  text = try spelling.spell(sentence.rows.flat_map(row => row.cells.map(cell => cell.part)))
-  var block = svg.paragraph(text, :spelling, 0, line_width(width))
-  block.height += gap_below_spelling
-  block
-}
-
-fn strips_of(
-  sentence: Spaced,
-  sentence_number: Int,
-  spelled: Block?,
-  glossary: Glossary,
-) -> List<Strip> {
-  claim result.size == sentence.rows.size
-  claim every at in 0..result.size {
-    result[at].sentence_number == sentence_number and result[at].row_index == at
-  }
-
-  // A spelling goes with the first row alone, and has no say in how any row is drawn.
-  claim every at in 0..result.size {
-    identical(result[at].spelling, if at == 0 { spelled } else { none })
-      and identical(
-        result[at].block,
-        drawing.draw_row(sentence.rows[at], strands.by_row(sentence)[at]),
-      )
-  }
-
-  var strips = List<Strip>()
-  for index, row_strands in strands.by_row(sentence) {
-    row = sentence.rows[index]
-    strips.push(Strip {
-      spelling: if index == 0 { spelled } else { none },
-      block: drawing.draw_row(row, row_strands),
-      sentence_number,
-      row_index: index,
-      abbreviations: row.cells.flat_map(cell => match cell.part.gloss {
-        :text(gloss) => glossary.used_in(gloss)
-        :blank(_) => []
-      }),
-      has_markers: row_strands.any(strand => not strand.marker.is_empty()),
-    })
-  }
-
-  strips
-}
-
-fn gutter_note(text: Str, y: Int) -> Html {
-  Pen { style: :note, x: -10, y, anchor: :end, color: svg.faint_ink }.write(text)
-}
-
-fn Page.body(self, width: Pixels) -> Block {
-  var body = Block { height: margin }
-  body.append(@title)
-  for index, strip in @strips {
-    if index > 0 and strip.begins_sentence() {
-      body.shapes.push(svg.rule(body.height + gap_between_sentences / 2, line_width(width)))
-      body.height += gap_between_sentences
-    } else if index > 0 {
-      body.height += gap_between_rows
-    }
-
-    if index == 0 or strip.begins_sentence() {
-      // The number is level with the spelling or the parts, and "cont." with the glosses. Neither
-      // follows a tier down when it's lowered for a blank.
-      baseline = if strip.spelling is none { drawing.form_baseline } else { Style.spelling.pixels }
-      body.shapes.push(gutter_note("({strip.sentence_number})", body.height + baseline))
-      if not strip.begins_sentence() {
-        body.shapes.push(gutter_note("cont.", body.height + drawing.gloss_baseline))
-      }
-    }
-
-    if strip.spelling is some(spelled) { body.append(spelled) }
-    body.append(strip.block)
-  }
-
-  body
-}
-
-fn Page.foot(self, width: Pixels, glossary: Glossary) -> Block {
-  names = Set.of(@strips.flat_map(strip => copy strip.abbreviations))
-  var foot = key.draw(names, glossary, line_width(width))
-  if @strips.any(strip => strip.has_markers) {
-    legend = "Within a sentence, matching letters mark a link that crosses a line break."
-    foot.height += 12
-    foot.append(svg.paragraph(legend, :note, 0, line_width(width)))
-  }
-
-  foot.height += margin
-  foot
-}
+import ./strips { Strip, spelling_block, strips_of }
 
 // More rows may also mean a longer key, so this measures the whole page that they'd make.
-fn Page.has_room(self, more: [Strip], paper: Paper, glossary: Glossary) -> Bool {
+fn has_room(page: Page, more: [Strip], paper: Paper, glossary: Glossary) -> Bool {
   height = paper.height else return true
-  fuller = Page { title: @title, strips: @strips + more }
-  fuller.body(paper.width).height + fuller.foot(paper.width, glossary).height <= height
-}
-
-fn title_block(title: Text?, width: Pixels) -> Block {
-  text = title else return Block { height: 0 }
-  var block = svg.paragraph(text, :title, -gutter, width - 2 * margin)
-  block.height += gap_between_rows
-  block
+  Page { title: page.title, strips: page.strips + more }.height(paper.width, glossary) <= height
 }
 
 // Lists each sentence's number with each of its rows' indexes.
@@ -172,10 +44,10 @@ fn fill_pages(
 
     spelled = if with_spelling { spelling_block(sentence, paper.width) } else { none }
     strips = strips_of(sentence, index + 1, spelled, source.glossary)
-    var stays_whole = page.has_room(strips, paper, source.glossary)
+    var stays_whole = has_room(page, strips, paper, source.glossary)
     if not stays_whole
         and not page.strips.is_empty()
-        and Page {}.has_room(strips, paper, source.glossary) {
+        and has_room(Page {}, strips, paper, source.glossary) {
       pages.push(replace(edit page, Page {}))
       stays_whole = true
     }
@@ -188,7 +60,7 @@ fn fill_pages(
       // some of its names: they fall into other columns.
       if not stays_whole
           and not page.strips.is_empty()
-          and not page.has_room([strip], paper, source.glossary) {
+          and not has_room(page, [strip], paper, source.glossary) {
         pages.push(replace(edit page, Page {}))
       }
 
@@ -199,7 +71,7 @@ fn fill_pages(
   pages + [page]
 }
 
-// Returns the SVG of each page. A page that's too short for one row and its key is made taller.
+// Returns the SVG of each page.
 pub fn draw(
   source: Lesson,
   sentences: [Spaced],
@@ -210,22 +82,7 @@ pub fn draw(
   claim if paper.height is none { result.size == 1 }
 
   pages = fill_pages(source, sentences, paper, with_spelling)
-  var files = List<Text>()
-  for index, page in pages {
-    var sheet = page.body(paper.width)
-    foot = page.foot(paper.width, source.glossary)
-    if paper.height is some(height) { sheet.height = max(sheet.height, height - foot.height) }
-    sheet.append(foot)
-    if pages.size > 1 {
-      x = line_width(paper.width)
-      pen = Pen { style: :note, x, y: sheet.height - 18, anchor: :end, color: svg.faint_ink }
-      sheet.shapes.push(pen.write("Page {index + 1} of {pages.size}"))
-    }
-
-    files.push(svg.document(sheet, paper.width, margin + gutter))
-  }
-
-  files
+  List.filled_by(pages.size, at => pages[at].draw(paper, source.glossary, at + 1, pages.size))
 }
 
 // The pages depend on nothing of a sentence but its view, so they can't give an answer away.

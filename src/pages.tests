@@ -1,6 +1,7 @@
 // These tests read a finished SVG back as a learner would, and compare that with what was entered.
 import sim
 import ./font { Style }
+import ./papers { Pixels }
 import ./pictures { Area, Kind, Mark, Picture }
 import ./samples { Count, Sample, all_cut, any_lesson, any_pages, any_sample, page_of, pages_of }
 
