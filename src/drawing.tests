@@ -107,7 +107,7 @@ test "a bundle's lines, markers and bars have the color of its parts, on every r
   word_count: Count,
 ) {
   sample = any_sample(part_count, word_count)
-  hiding = each(Hiding {}, samples.any_hiding())
+  hiding: Hiding? = each(none, samples.any_hiding())
   page = samples.filled_page_of(sample.source(), 300 + Sim.below(500), hiding)
   cells = page.only(:cell)
 

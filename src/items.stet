@@ -3,6 +3,7 @@
 import markup
 import ./breaks { Link }
 import ./font { Style }
+import ./lesson { Sentence }
 import ./svg { Pen }
 
 // `before` and `after` are the punctuation and symbols that stay beside it.
@@ -26,6 +27,28 @@ pub fn View.new(take parts: List<Pair>, take words: List<Item>, links: [Link]) -
   proved require breaks.are_within(links, parts.size, words.size)
 
   View { parts, words, links }
+}
+
+// A study page shows a sentence just as it was typed.
+pub fn View.as_typed(sentence: Sentence) -> View {
+  claim result.parts.size == sentence.parts.size and result.words.size == sentence.words.size
+  claim result.links == sentence.links
+  claim every at, it in sentence.parts {
+    result.parts[at]
+      == Pair { form: :text(it.form), gloss: :text(it.gloss), is_suffix: it.is_suffix }
+  }
+
+  claim every at, word in sentence.words { result.words[at] == :text(word) }
+
+  View {
+    parts: sentence.parts.map(it => Pair {
+      form: :text(it.form),
+      gloss: :text(it.gloss),
+      is_suffix: it.is_suffix,
+    }),
+    words: sentence.words.map(word => Item.text(word)),
+    links: sentence.links,
+  }
 }
 
 const rule_length = 96

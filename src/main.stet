@@ -1,13 +1,24 @@
 // The wordparts command. Only this module and saving.stet read or write anything.
 import cli
 import io
-import ./lesson
+import ./items { View }
+import ./lesson { Lesson }
 import ./options { Options }
 import ./pages
+import ./practice
 import ./saving { PageKind, WouldOverwriteLesson }
 import ./spacing
 import ./summary
 import ./worksheets
+
+spec fn are_asked_for(views: [View], source: Lesson, options: Options) -> Bool {
+  views.size == source.sentences.size and every at, sentence in source.sentences {
+    views[at] == match options.hiding() {
+      some(hiding) => practice.exercise(sentence, hiding, source.glossary).view
+      none => View.as_typed(sentence)
+    }
+  }
+}
 
 fn run(options: Options) {
   // What's drawn is the lesson that was read, with the blanks, width and spelling of the options.
@@ -15,31 +26,31 @@ fn run(options: Options) {
     paper.width == options.width
       and with_spelling == options.spelling
       and (any lesson.read(_) returned entered { identical(entered, source) })
-      and any spacing.space_sentences(spaced_source, width, hiding) returned spaced {
+      and any spacing.space_sentences(spaced_source, views, width) returned spaced {
         identical(spaced_source, source)
           and width == paper.width
           and spaced == sentences
-          and identical(hiding, options.hiding())
+          and are_asked_for(views, source, options)
       }
   }
 
   input = io.reader_or_stdin(options.file?.path()).read_all()
   source = lesson.read(lesson.decode(input))
-  answers = if options.hide is none { [] } else { worksheets.answers(source, options.hiding()) }
-  if options.answers {
+  sheet = if options.hiding() is some(hiding) { worksheets.make(source, hiding) } else { none }
+  if options.answers and sheet is some(made) {
     report(options, source.warnings())
-    io.write_stdout(worksheets.answer_sheet(answers))
+    io.write_stdout(made.answer_sheet())
     return
   }
 
-  sentences = spacing.space_sentences(source, options.width, options.hiding())
+  views = sheet?.views else source.sentences.map(sentence => View.as_typed(sentence))
+  sentences = spacing.space_sentences(source, views, options.width)
   report(options, source.warnings())
   if options.out is some(folder) {
     files = pages.draw(source, sentences, options.paper(), options.spelling)
     kind: PageKind = if options.hide is none { :study } else { :practice }
     saving.save_pages(files, kind, folder.path(), options.file)
-    blank_count = answers.sum(of_sentence => of_sentence.size)
-    io.write_stdout("{summary.describe(source, sentences, files.size, blank_count)}\n")
+    io.write_stdout("{summary.describe(source, sentences, files.size)}\n")
   } else {
     io.write_stdout(pages.draw(source, sentences, options.paper(), options.spelling)[0])
   }

@@ -67,7 +67,8 @@ pub Abbreviations is FromText {
   }
 }
 
-pub fn Options.hiding(self) -> Hiding { Hiding { tiers: @hide?.all else [], only: @only?.all } }
+// Returns none for study pages.
+pub fn Options.hiding(self) -> Hiding? { Hiding { tiers: try @hide?.all, only: @only?.all } }
 
 // A printed page has no height, since it holds the whole lesson.
 pub fn Options.paper(self) -> Paper {

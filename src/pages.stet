@@ -3,7 +3,6 @@ import ./abbreviations { Glossary }
 import ./lesson { Lesson }
 import ./page_drawing { Page, title_block }
 import ./papers { Paper }
-import ./practice { Hiding }
 import ./spacing { Spaced }
 import ./strips { Strip, spelling_block, strips_of }
 
@@ -83,26 +82,4 @@ pub fn draw(
 
   pages = fill_pages(source, sentences, paper, with_spelling)
   List.filled_by(pages.size, at => pages[at].draw(paper, source.glossary, at + 1, pages.size))
-}
-
-// The pages depend on nothing of a sentence but its view, so they can't give an answer away.
-pub proof fn gives_nothing_away(
-  one: Lesson,
-  other: Lesson,
-  hiding: Hiding,
-  paper: Paper,
-  with_spelling: Bool,
-) {
-  require one.title == other.title and identical(one.glossary, other.glossary)
-  require one.sentences.size == other.sentences.size
-  require every at in 0..one.sentences.size {
-    practice.exercise(one.sentences[at], hiding, one.glossary).view
-      == practice.exercise(other.sentences[at], hiding, other.glossary).view
-  }
-
-  claim if spacing.space_sentences(one, paper.width, hiding) returns these {
-    if spacing.space_sentences(other, paper.width, hiding) returns those {
-      draw(one, these, paper, with_spelling) == draw(other, those, paper, with_spelling)
-    }
-  }
 }

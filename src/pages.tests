@@ -3,6 +3,7 @@ import sim
 import ./font { Style }
 import ./papers { Pixels }
 import ./pictures { Area, Kind, Mark, Picture }
+import ./practice { Hiding }
 import ./samples { Count, Sample, all_cut, any_lesson, any_pages, any_sample, page_of, pages_of }
 
 // In a sample, only the words of the translation begin with a w.
@@ -76,7 +77,7 @@ test "a link is a line if it's whole, and a pair of markers if it's cut" (
   word_count: Count,
 ) {
   sample = any_sample(part_count, word_count)
-  hiding = each(Hiding {}, samples.any_hiding())
+  hiding: Hiding? = each(none, samples.any_hiding())
   page = samples.filled_page_of(sample.source(), 300 + Sim.below(500), hiding)
   rows = page.rows()
   entered = Set.of(sample.links.map(link => (sample.forms[link.0], sample.words[link.1])))

@@ -7,9 +7,8 @@ import ./lesson { Sentence }
 
 pub type Tier = quechua | gloss | translation
 
-// With no tiers, nothing is hidden, as on a study page. `only` has the abbreviations to drill, in
-// NFC as a Glossary gives them.
-pub data Hiding { tiers: List<Tier> = [], only: List<Text>? = none }
+// `only` has the abbreviations to drill, in NFC as a Glossary gives them.
+pub data Hiding { tiers: List<Tier>, only: List<Text>? = none }
 
 // The first answer belongs in blank 1, and so on.
 pub data Exercise { view: View, answers: List<Text> }

@@ -33,7 +33,8 @@ test "a tier that isn't hidden is shown as it was typed" {
   made = first_exercise(lesson_of("wasi-pi", "house-LOC", "at home."), Hiding { tiers: [:gloss] })
   expect tiers_of(made.view) == ["wasi -pi", "_1 -_2", "at home."]
   expect made.answers == ["house", "LOC"]
-  expect first_exercise(lesson_of("wasi-pi", "house-LOC", "at home."), Hiding {}).answers.is_empty()
+  expect first_exercise(lesson_of("wasi-pi", "house-LOC", "at home."), Hiding { tiers: [] }).answers
+    .is_empty()
 }
 
 // A part, a gloss or a word, as a plain model sees it. A gloss ends with its `abbreviation`.
@@ -105,7 +106,7 @@ test "the answers are the model's, and written in their blanks they give back th
   drill = any_drill(part_count, word_count) else return
   sample = drill.sample()
   blanks = drill.tiers.flat_map(tier => tier.filter(it => it.is_blank))
-  expect worksheets.answers(lesson.read(sample.source()), drill.hiding)
+  expect worksheets.make(lesson.read(sample.source()), drill.hiding).answers
     == [blanks.map(it => it.answer())]
 
   page = samples.filled_page_of(sample.source(), 300 + Sim.below(900), drill.hiding)

@@ -1,5 +1,6 @@
 // Makes up lessons for the tests, and draws them.
 import sim
+import ./items { View }
 import ./lesson { Lesson }
 import ./pages
 import ./papers { Paper, Pixels }
@@ -94,8 +95,8 @@ pub fn any_hiding() -> Hiding {
   Hiding { tiers: List.filled_by(1 + Sim.below(4), _ => sim.one_of(Tier.all)) }
 }
 
-pub fn any_hiding_or_none() -> Hiding {
-  if Sim.below(2) == 0 { Hiding {} } else { any_hiding() }
+pub fn any_hiding_or_none() -> Hiding? {
+  if Sim.below(2) == 0 { none } else { any_hiding() }
 }
 
 // Returns a lesson's saved pages, or its one printed page, then the same with blanks, and then
@@ -108,35 +109,44 @@ pub fn any_pages(part_counts: [Count]) -> List<Picture> {
     + pages_of(source, paper, any_hiding_or_none(), with_spelling: true)
 }
 
+// With no hiding, these are the views of a study page.
+pub fn views_of(entered: Lesson, hiding: Hiding? = none) -> List<View> {
+  entered.sentences.map(sentence => match hiding {
+    some(wanted) => practice.exercise(sentence, wanted, entered.glossary).view
+    none => View.as_typed(sentence)
+  })
+}
+
 // Returns the SVG of each page.
 pub fn files_of(
   source: Str,
   paper: Paper,
-  hiding: Hiding = Hiding {},
+  hiding: Hiding? = none,
   with_spelling: Bool = false,
 ) -> List<Text> {
   entered = lesson.read(source)
-  pages.draw(entered, spacing.space_sentences(entered, paper.width, hiding), paper, with_spelling)
+  sentences = spacing.space_sentences(entered, views_of(entered, hiding), paper.width)
+  pages.draw(entered, sentences, paper, with_spelling)
 }
 
 pub fn pages_of(
   source: Str,
   paper: Paper,
-  hiding: Hiding = Hiding {},
+  hiding: Hiding? = none,
   with_spelling: Bool = false,
 ) -> List<Picture> {
   files_of(source, paper, hiding, with_spelling).map(svg => pictures.read(svg))
 }
 
-pub fn page_of(source: Str, width: Pixels, hiding: Hiding = Hiding {}) -> Picture {
+pub fn page_of(source: Str, width: Pixels, hiding: Hiding? = none) -> Picture {
   pages_of(source, Paper { width, height: none }, hiding)[0]
 }
 
 // Returns the page of a lesson that has one sentence, with its printed answers written in.
-pub fn filled_page_of(source: Str, width: Pixels, hiding: Hiding) -> Picture {
+pub fn filled_page_of(source: Str, width: Pixels, hiding: Hiding?) -> Picture {
   page = page_of(source, width, hiding)
-  if hiding.tiers.is_empty() { return page }
-  printed = worksheets.answer_sheet(worksheets.answers(lesson.read(source), hiding)).words().list()
+  wanted = hiding else return page
+  printed = worksheets.make(lesson.read(source), wanted).answer_sheet().words().list()
   var answers = Map<Text, Text>()
   for at in 1..printed.size by 2 { answers[printed[at]] = printed[at + 1] }
   expect page.texts(:blank_number).sorted() == answers.keys().sorted()

@@ -4,7 +4,6 @@ import ./bundles { Bundle }
 import ./items { Item, Pair, View }
 import ./lesson { Lesson, Mistake, Mistakes, Sentence }
 import ./papers { Pixels }
-import ./practice { Hiding }
 
 // The room for one end of a bundle. It's kept whether or not a marker is needed there, so that no
 // width depends on where the breaks fall.
@@ -236,34 +235,26 @@ pub fn space(sentence: View, line_width: Size) -> Spaced {
   Spaced { rows, bundles: bundled }
 }
 
-// Spaces every sentence, or reports each one that has a part or a word wider than a line.
-pub fn space_sentences(
-  source: Lesson,
-  page_width: Pixels,
-  hiding: Hiding = Hiding {},
-) -> List<Spaced> {
+// Spaces the view of each of the lesson's sentences, or reports every one that's too wide.
+pub fn space_sentences(source: Lesson, views: [View], page_width: Pixels) -> List<Spaced> {
+  proved require views.size == source.sentences.size
+
   // A line has all of the page but two margins of 40 and a gutter of 32. These numbers are
   // written out so that the claims don't follow a slip in `line_width`.
   spec room = page_width - 112
-  claim succeeds == every sentence in source.sentences {
-    space(practice.exercise(sentence, hiding, source.glossary).view, room) succeeds
-  }
-
+  claim succeeds == every view in views { space(view, room) succeeds }
   claim if succeeds {
-    result.size == source.sentences.size and every at in 0..result.size {
-      result[at]
-        == space(practice.exercise(source.sentences[at], hiding, source.glossary).view, room)
-    }
+    result.size == views.size
+      and every at in 0..result.size { result[at] == space(views[at], room) }
   }
 
   var spaced = List<Spaced>(), mistakes = List<Mistake>()
-  for at, sentence in source.sentences {
+  for at, view in views {
     // Until there's a mistake, each sentence so far has its place in the list.
     invariant if mistakes.is_empty() { spaced.size == at }
 
-    view = practice.exercise(sentence, hiding, source.glossary).view
     spaced.push(space(view, papers.line_width(page_width))) catch too_wide {
-      mistakes.push(too_wide.mistake(sentence))
+      mistakes.push(too_wide.mistake(source.sentences[at]))
     }
   }
 

@@ -1,13 +1,11 @@
 import ./font { Style }
 import ./lesson { Lesson }
-import ./practice
 import ./samples { lesson_of }
 
 // Spaces a lesson's first sentence as for a study page.
 fn space_typed(entered: Lesson, line_width: Size) -> Spaced {
   sentence = entered.sentences[0]
-  view = practice.exercise(sentence, practice.Hiding {}, entered.glossary).view
-  space(view, line_width) catch too_wide { fail too_wide.mistake(sentence) }
+  space(View.as_typed(sentence), line_width) catch too_wide { fail too_wide.mistake(sentence) }
 }
 
 fn Span.width(self) -> Int { @right - @left }
@@ -73,11 +71,12 @@ test "a wide translation starts at the margin, with ordinary gaps" {
 test "every sentence with an item that's too wide is reported, until the page is wide enough" {
   wide = "quechua: a\ngloss: a\ntranslation: {"W".repeat(20)}\n"
   entered = lesson.read(wide + "quechua: mmmmmmmm\ngloss: a\ntranslation: w\n" + wide)
+  views = samples.views_of(entered)
   message = "\"{"W".repeat(20)}\" needs a page that's 115 pixels wider"
-  expect space_sentences(entered, 300) fails Mistakes {
+  expect space_sentences(entered, views, 300) fails Mistakes {
     all: [Mistake { line_number: 1, message }, Mistake { line_number: 7, message }],
   }
 
-  expect space_sentences(entered, 414) fails Mistakes { .. }
-  expect space_sentences(entered, 415).size == 3
+  expect space_sentences(entered, views, 414) fails Mistakes { .. }
+  expect space_sentences(entered, views, 415).size == 3
 }

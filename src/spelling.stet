@@ -3,7 +3,7 @@ part proofs/spelling
 
 import unicode
 import ./abbreviations { Glossary }
-import ./items { Pair }
+import ./items { Pair, View }
 import ./joining
 import ./lesson { Sentence }
 import ./parts { Part }
@@ -72,17 +72,21 @@ spec fn as_in_a_book(words: [[u8]]) -> [u8] {
   as_in_a_book(words[..words.size - 1]) + [' '] + as_one_word(last)
 }
 
-// Whatever is hidden, a spelling is the line of Quechua that the learner typed.
+// On a study page, or whatever is hidden, a spelling is the line of Quechua that the learner typed.
 pub proof fn spells_what_was_typed(
   quechua: Str,
   gloss: Str,
   sentence: Sentence,
-  hiding: Hiding,
+  hiding: Hiding?,
   glossary: Glossary,
 ) {
   require parts.read(quechua, gloss) returns typed and sentence.parts == typed
 
-  spec shown = practice.exercise(sentence, hiding, glossary).view.parts
+  spec shown = match hiding {
+    some(wanted) => practice.exercise(sentence, wanted, glossary).view.parts
+    none => View.as_typed(sentence).parts
+  }
+
   claim if spell(shown) returns some(text) {
     text.bytes == as_in_a_book(unicode.words(joining.with_plain_hyphens(quechua)))
   }

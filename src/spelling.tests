@@ -2,9 +2,8 @@ import sim
 import ./practice { Hiding }
 import ./samples { Count, lesson_of }
 
-fn spell_typed(quechua: Str, gloss: Str, hiding: Hiding = Hiding {}) -> Text? {
-  entered = lesson_of(quechua, gloss)
-  spell(practice.exercise(entered.sentences[0], hiding, entered.glossary).view.parts)
+fn spell_typed(quechua: Str, gloss: Str, hiding: Hiding? = none) -> Text? {
+  spell(samples.views_of(lesson_of(quechua, gloss), hiding)[0].parts)
 }
 
 test "joining marks are taken out, and capitals and all other punctuation stay" {
