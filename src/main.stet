@@ -11,6 +11,27 @@ import ./spacing
 import ./summary
 import ./worksheets
 
+data Output { to_save: List<Text> = [], to_print: Text }
+
+fn views_for(source: Lesson, options: Options) -> List<View> {
+  match options.hiding() {
+    some(hiding) => worksheets.views(source, hiding)
+    none => source.sentences.map(sentence => View.as_typed(sentence))
+  }
+}
+
+fn make_output(source: Lesson, options: Options) -> Output {
+  if options.answers and options.hiding() is some(hiding) {
+    return Output { to_print: worksheets.answer_sheet(worksheets.answers(source, hiding)) }
+  }
+
+  // `views_for` may refuse --hide or --only, which comes before anything is found to be too wide.
+  sentences = spacing.space_sentences(source, views_for(source, options), options.width)
+  var files = pages.draw(source, sentences, options.paper(), options.spelling)
+  if options.out is none { return Output { to_print: files.remove(0) } }
+  Output { to_print: "{summary.describe(source, sentences, files.size)}\n", to_save: files }
+}
+
 spec fn are_asked_for(views: [View], source: Lesson, options: Options) -> Bool {
   views.size == source.sentences.size and every at, sentence in source.sentences {
     views[at] == match options.hiding() {
@@ -36,24 +57,16 @@ fn run(options: Options) {
 
   input = io.reader_or_stdin(options.file?.path()).read_all()
   source = lesson.read(lesson.decode(input))
-  sheet = if options.hiding() is some(hiding) { worksheets.make(source, hiding) } else { none }
-  if options.answers and sheet is some(made) {
-    report(options, source.warnings())
-    io.write_stdout(made.answer_sheet())
-    return
-  }
 
-  views = sheet?.views else source.sentences.map(sentence => View.as_typed(sentence))
-  sentences = spacing.space_sentences(source, views, options.width)
+  // A run that fails here gets no warnings, and saves and prints nothing.
+  output = make_output(source, options)
   report(options, source.warnings())
   if options.out is some(folder) {
-    files = pages.draw(source, sentences, options.paper(), options.spelling)
     kind: PageKind = if options.hide is none { :study } else { :practice }
-    saving.save_pages(files, kind, folder.path(), options.file)
-    io.write_stdout("{summary.describe(source, sentences, files.size)}\n")
-  } else {
-    io.write_stdout(pages.draw(source, sentences, options.paper(), options.spelling)[0])
+    saving.save_pages(output.to_save, kind, folder.path(), options.file)
   }
+
+  io.write_stdout(output.to_print)
 }
 
 fn report(options: Options, mistakes: [lesson.Mistake]) {

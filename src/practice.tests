@@ -106,7 +106,7 @@ test "the answers are the model's, and written in their blanks they give back th
   drill = any_drill(part_count, word_count) else return
   sample = drill.sample()
   blanks = drill.tiers.flat_map(tier => tier.filter(it => it.is_blank))
-  expect worksheets.make(lesson.read(sample.source()), drill.hiding).answers
+  expect worksheets.answers(lesson.read(sample.source()), drill.hiding)
     == [blanks.map(it => it.answer())]
 
   page = samples.filled_page_of(sample.source(), 300 + Sim.below(900), drill.hiding)

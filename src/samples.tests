@@ -146,7 +146,7 @@ pub fn page_of(source: Str, width: Pixels, hiding: Hiding? = none) -> Picture {
 pub fn filled_page_of(source: Str, width: Pixels, hiding: Hiding?) -> Picture {
   page = page_of(source, width, hiding)
   wanted = hiding else return page
-  printed = worksheets.make(lesson.read(source), wanted).answer_sheet().words().list()
+  printed = worksheets.answer_sheet(worksheets.answers(lesson.read(source), wanted)).words().list()
   var answers = Map<Text, Text>()
   for at in 1..printed.size by 2 { answers[printed[at]] = printed[at + 1] }
   expect page.texts(:blank_number).sorted() == answers.keys().sorted()

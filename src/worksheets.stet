@@ -7,14 +7,14 @@ import ./papers { Paper }
 import ./practice { Hiding, exercise }
 import ./spacing
 
-// What's shown of each sentence, and the answers to its blanks.
-pub data Worksheet { views: List<View>, answers: List<List<Text>> }
-
 // Says why a lesson can't be practiced in the way that was asked for.
 pub data Refusal { message: Text }
 
+const no_blanks = "nothing would be hidden, so there are no blanks to fill in"
+
 // A misspelled name would otherwise leave its parts in plain sight.
-fn check_used(names: [Text], source: Lesson) {
+fn check_names(source: Lesson, hiding: Hiding) {
+  names = hiding.only else return
   unused = drills.unused_names(names, source)
   if not unused.is_empty() {
     quoted = unused.map(name => "\"{name}\"").join(" or ")
@@ -22,39 +22,45 @@ fn check_used(names: [Text], source: Lesson) {
   }
 }
 
-// Refuses a name in --only that no gloss uses, and then a worksheet that would have no blank.
-pub fn make(source: Lesson, hiding: Hiding) -> Worksheet {
+fn has_blank(view: View) -> Bool {
+  view.parts.any(it => it.form is :blank(_) or it.gloss is :blank(_))
+    or view.words.any(word => word is :blank(_))
+}
+
+// Returns what's shown of each sentence. It refuses an unused name, and then a lesson with no
+// blank.
+pub fn views(source: Lesson, hiding: Hiding) -> List<View> {
   claim if succeeds {
-    result.views.size == source.sentences.size and every at in 0..result.views.size {
-      result.views[at] == exercise(source.sentences[at], hiding, source.glossary).view
+    result.size == source.sentences.size and every at in 0..result.size {
+      result[at] == exercise(source.sentences[at], hiding, source.glossary).view
     }
   }
 
+  check_names(source, hiding)
+  found = source.sentences.map(sentence => exercise(sentence, hiding, source.glossary).view)
+  if not found.any(view => has_blank(view)) { fail Refusal { message: no_blanks } }
+  found
+}
+
+// Returns the answers of each sentence, with the same refusals as `views`. The two are separate
+// since it's slower to keep a long lesson's views when only its answers are wanted.
+pub fn answers(source: Lesson, hiding: Hiding) -> List<List<Text>> {
   claim if succeeds {
-    result.answers.size == source.sentences.size and every at in 0..result.answers.size {
-      result.answers[at] == exercise(source.sentences[at], hiding, source.glossary).answers
+    result.size == source.sentences.size and every at in 0..result.size {
+      result[at] == exercise(source.sentences[at], hiding, source.glossary).answers
     }
   }
 
-  if hiding.only is some(names) { check_used(names, source) }
-  var views = List<View>(), answers = List<List<Text>>()
-  for sentence in source.sentences {
-    made = exercise(sentence, hiding, source.glossary)
-    views.push(take made.view)
-    answers.push(take made.answers)
-  }
-
-  if answers.all(of_sentence => of_sentence.is_empty()) {
-    fail Refusal { message: "nothing would be hidden, so there are no blanks to fill in" }
-  }
-
-  Worksheet { views, answers }
+  check_names(source, hiding)
+  found = source.sentences.map(sentence => exercise(sentence, hiding, source.glossary).answers)
+  if found.all(of_sentence => of_sentence.is_empty()) { fail Refusal { message: no_blanks } }
+  found
 }
 
 // Returns a line such as "(3) [1] 1.POSS [2] 3PL" for each sentence that has a blank.
-pub fn Worksheet.answer_sheet(self) -> Text {
+pub fn answer_sheet(by_sentence: [List<Text>]) -> Text {
   var sheet = ""
-  for index, of_sentence in @answers {
+  for index, of_sentence in by_sentence {
     if of_sentence.is_empty() { continue }
     sheet.add("({index + 1})")
     for at, answer in of_sentence { sheet.add(" [{at + 1}] {answer}") }
@@ -79,9 +85,9 @@ pub proof fn gives_nothing_away(
       == exercise(other.sentences[at], hiding, other.glossary).view
   }
 
-  claim if make(one, hiding) returns first and make(other, hiding) returns second {
-    if spacing.space_sentences(one, first.views, paper.width) returns these {
-      if spacing.space_sentences(other, second.views, paper.width) returns those {
+  claim if views(one, hiding) returns first and views(other, hiding) returns second {
+    if spacing.space_sentences(one, first, paper.width) returns these {
+      if spacing.space_sentences(other, second, paper.width) returns those {
         pages.draw(one, these, paper, with_spelling)
           == pages.draw(other, those, paper, with_spelling)
       }

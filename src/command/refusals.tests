@@ -45,7 +45,7 @@ test "a name that no gloss uses as an abbreviation is quoted and refused" with s
     ("ABL,LOC,XYZ,ABL", `"ABL" or "XYZ"`),
   )
   with_tool(() => {
-    expect refusal_of("--hide quechua --only {names} --out pages", houses)
+    expect refusal_of("--hide quechua --only {names} {each("--out pages", "--answers")}", houses)
       == "wordparts: no gloss uses {quoted} as an abbreviation\n"
   })
 }
