@@ -17,16 +17,18 @@ pub type Names {
 }
   claim @keys == @texts.map(text => key_of(text))
 
-pub fn Names.of_parts(forms: [Text]) -> Names {
-  claim result.keys.size == forms.size and result.has_joining_marks
+pub fn Names.of_parts(take forms: List<Text>) -> Names {
+  claim result.keys.size == (old forms).size and result.has_joining_marks
 
-  Names { noun: "part", has_joining_marks: true, texts: forms, keys: forms.map(it => key_of(it)) }
+  keys = forms.map(form => key_of(form))
+  Names { noun: "part", has_joining_marks: true, texts: forms, keys }
 }
 
 pub fn Names.of_words(words: [Text]) -> Names {
   claim result.keys.size == words.size
 
-  Names { noun: "word", has_joining_marks: false, texts: words, keys: words.map(it => key_of(it)) }
+  keys = words.map(word => key_of(word))
+  Names { noun: "word", has_joining_marks: false, texts: words, keys }
 }
 
 // Takes the punctuation and symbols from around a word, or the punctuation from around a symbol, as
@@ -106,12 +108,13 @@ fn Names.mark_of(self, text: Str) -> u8? {
 }
 
 // Keeps the candidates that have the name's joining mark. If none has it, the mark is ignored.
-fn Names.narrow_by_mark(self, all: Candidates, name: Str) -> Candidates {
-  spec is_used = any at in 0..@texts.size { all.has(at) and @shares_mark(at, name) }
+fn Names.narrow_by_mark(self, take all: Candidates, name: Str) -> Candidates {
+  spec given = old all
+  spec is_used = any at in 0..@texts.size { given.has(at) and @shares_mark(at, name) }
   claim every at: Size {
-    result.namesakes.has(at) == (all.namesakes.has(at) and (not is_used or @shares_mark(at, name)))
-      and result.literal.has(at)
-        == (all.literal.has(at) and (not is_used or @shares_mark(at, name)))
+    is_kept = not is_used or @shares_mark(at, name)
+    result.namesakes.has(at) == (given.namesakes.has(at) and is_kept)
+      and result.literal.has(at) == (given.literal.has(at) and is_kept)
   }
 
   mark = @mark_of(name) else return all
@@ -124,12 +127,12 @@ fn Names.narrow_by_mark(self, all: Candidates, name: Str) -> Candidates {
 }
 
 // A number counts through the namesakes, and the name may still mean any literal match.
-fn Candidates.pick(self, ordinal: Int?) -> List<Size> {
-  claim every at in result { @has(at) }
-  claim every at in if ordinal is none { @namesakes } else { @literal } { result.has(at) }
+fn Candidates.pick(take self, ordinal: Int?) -> List<Size> {
+  claim every at in result { (old self).has(at) }
+  claim every at in if ordinal is none { old @namesakes } else { old @literal } { result.has(at) }
 
   number = ordinal else return @namesakes
-  var matches = copy @literal
+  var matches = take @literal
   if @namesakes.get(number - 1) is some(at) { matches.push_unique(at) }
   matches
 }
