@@ -13,78 +13,91 @@ None.
    fewer links.
 5. The page shows exactly the links that I entered. Each is a drawn line or, if a break cuts it,
    the same marker at both ends.
-6. A page's key lists each abbreviation that can be read in a gloss on that page once, and no others.
+6. A page's key lists each abbreviation that can be read in a gloss on that page once, and no
+others.
 7. A practice page never gives an answer away. Two lessons that differ only in what's under the same
    blanks, with the same links, give the same pages, byte for byte.
 8. Writing each printed answer in the blank with its number gives back my sentence exactly.
 9. What's spelled out is my own Quechua, in my order, and loses nothing but joining marks and zero
    suffixes. It's never printed over anything else or past the margin.
 10. With or without `--spelling`, each sentence has the same lines, breaks, links and markers.
-11. A name with a joining mark never links some other part when the sentence has one of that name and
-    mark.
+11. A name with a joining mark never links some other part when the sentence has one of that name
+and mark.
 12. My lesson gives the same pages, answers and messages, whether its lines end in LF, CR LF, a lone
-    CR, U+0085, U+2028 or U+2029.
+    CR, U+0085, U+2028 or U+2029, or in a mix of them.
 
 On a practice page, rules 1 to 5 hold with each blank standing in for its answer.
 
 ## Other rules that a user would notice
-- A break may fall inside a Quechua word, between any two parts, and a line may hold only one
-  language.
-- A link is one word part with one word of the translation. Two parts that are both joined to three
-  words make six links, though they're drawn as one bundle.
-- Among breaks that tie on lines and cut links, the fewest split Quechua words win, then the most
-  evenly filled lines, and then the fuller earlier line. A word counts once, however many breaks
-  fall inside it.
-- A page has margins of 40 pixels, and sentence numbers hang in a gutter of 32, so a line is 112
-  pixels narrower than the page. Only sentence and page numbering goes into the margins.
-- A part or a word that's wider than a line is a mistake, which says how much wider the page has to
-  be. A word is at least 18 pixels wide for each bundle that ends on it, to leave room for markers.
-  On a practice page only what's shown is measured, but the message quotes what was typed.
-- The two messages about mismatched counts group only their first count in threes, as in "the
-  Quechua has 1,001 words, but the gloss has 1000".
-- A message quotes a Quechua word or a gloss with `-`, whichever hyphen it was typed with.
-- Warnings come in the order of their lines, and from left to right within a line. One about marks
-  has the gloss's line number, and one about an abbreviation has the Quechua line's. A lesson with
-  mistakes gets no warnings.
-- A link's name that matches several parts or words is a mistake, as `#1` is in "my #1 song". A
-  repeated link counts once.
+
+### Reading a lesson
+- In a Quechua line or a gloss, a pasted hyphen (U+2010) or no-break hyphen (U+2011) is drawn, and
+  quoted in messages, as `-`. A translation is drawn as it was typed. A link's name matches with any
+  of the three hyphens.
+- A link is one word part with one word of the translation, and a repeated link counts once. Two
+  parts that are both joined to three words make six links, though they're drawn as one bundle.
+- A name's joining mark is ignored if no part of that name has it, and always in the name of a
+  translation's word. A name that still matches several parts or words is a mistake, as `#1` is in
+  "my #1 song".
 - A part or a word that's only punctuation, such as a dash, is named in full or by its position. So
   punctuation alone before a `#` is a name, and `(#2` is the second "(".
-- Parts share a bundle, and its color, when they're linked to exactly the same words. A part with no
-  link is gray. Colors repeat after ten bundles.
-- Marker letters start again at "a" in each sentence. A part and a word with the same letter are
-  always linked.
+- The apostrophe `ʼ` counts as punctuation in a link's name, beside a blank and after a zero sign.
+
+### Abbreviations and keys
 - An abbreviation is a piece of a gloss that's defined or all in capitals, apart from "I". A leading
-  1, 2 or 3 is a person, so 1SG lists both 1 and SG. One that isn't defined gets a warning, and is
-  listed as "(not defined)".
-- An accent may be typed with its letter or as a combining mark, and the abbreviation is the same.
-  The key and messages write it composed. Capitals and accents count, so ÉNF isn't ENF or Énf.
-- A number is one to three digits and then groups of exactly three, each after a comma or a period.
-  What's beside it is read as usual, so `3.1,000` lists 3, and `1,000PL` lists PL.
+  1, 2 or 3 is a person, so 1SG lists both 1 and SG. One that isn't defined is listed as "(not
+  defined)". `--only` reads a gloss as the key does.
+- In a gloss, a definition or `--only`, an accent may be typed with its letter or as a combining
+  mark. The key and messages write it composed. Capitals and accents count, so ÉNF isn't ENF or Énf.
+- A number adds nothing to the key. It's one to three digits and then groups of exactly three, each
+  after a comma or a period. What's beside it is read as usual, so `3.1,000` lists 3, and `1,000PL`
+  lists PL.
 - A key is alphabetical down each column in turn, ignoring capitals and accents, so Ñ goes with N.
   It has at most one column for each 200 pixels of a line, or just one if a line is shorter.
-- A title never has a page to itself, so the first sentence begins under it, even if that splits it.
-- A sentence after the first starts a new page if that keeps it whole. A page that's too short for
-  one line and its key, with any title and spelling, is made taller.
-- A spelling is never parted from its sentence's first line or split between pages, so a very long
-  one makes its page taller. It counts as part of the sentence when that's kept whole.
-- After a zero sign, `ʼ` counts as punctuation, and a symbol doesn't. So `ri-0+` is spelled `ri0+`.
-  A sign with punctuation before it, as in `ri-(∅)`, is spelled too.
-- Saving replaces pages of the same name, one at a time. Higher-numbered pages from an earlier run
-  are left alone, with a warning if they're of the same kind, study or practice.
-- Saving isn't all or nothing. A run that's stopped leaves whole pages, some new and some old, and
-  perhaps a hidden temporary file.
-- A lesson that's itself named like a page is protected from being saved over only if it's given as
-  FILE, and not on standard input.
-- A blank's number comes right after its line, before any closing punctuation. A row grows taller
-  only in the tiers where it has a blank.
-- Beside a blank, `ʼ` counts as punctuation, as it does in a link's name. A symbol keeps any marks
-  that combine with it, so an emoji is never cut in two. The zero suffix `-∅` is never hidden,
-  but `-Ø`, `-ø` and `-0` are, like any letter or digit.
-- A closing bracket's partner is the nearest unclosed one of its kind in the same part, gloss or
-  word. An answer never has just one of a pair, even if pairs cross, so `[(a]b)` is hidden whole.
-- Names in `--hide` and `--only` have to match in capitals, and a space beside a comma is part of the
-  name. Accents may be typed in either way. If an option is given twice, the last one counts.
-- An unused name in `--only`, or a run with no blank, is refused before any widths are measured, and
-  gets no warnings. The message quotes every unused name.
-- The title is never hidden, and warnings quote the lesson even where it's hidden.
+
+### Lines and pages
+- A page has margins of 40 pixels, and sentence numbers hang in a gutter of 32. Only sentence and
+  page numbering goes into the margins.
+- A break may fall inside a Quechua word, between any two parts, and a line may hold only one
+  language. Among breaks that tie on lines and cut links, the fewest split Quechua words win, then
+  the most evenly filled lines, and then the fuller earlier line. A word counts once, however many
+  breaks fall inside it.
+- A word is at least 18 pixels wide for each bundle that ends on it, to leave room for markers. On a
+  practice page, only what's shown is measured.
+- Parts share a bundle, and its color, when they're linked to exactly the same words. Marker letters
+  start again at "a" in each sentence, and a part and a word with the same letter are always linked.
+- A sentence after the first starts a new page if that keeps it whole, with its spelling. The first
+  always begins under the title, even if that splits it.
+
+### Spelling
+- A zero suffix is a part after a joining mark that's just `∅`, `Ø`, `ø` or `0`, with or without
+  punctuation after it, which stays. Any other sign is spelled, so `ri-0+` gives `ri0+`, `ri-(∅)`
+  gives `ri(∅)`, and a word's first part always stays, as the number `0` does.
+- A spelling stands beside its sentence's number. It wraps at spaces, and a word that's wider than a
+  line is squeezed. It's never split between pages, or repeated on a later one.
+
+### Blanks
+- Blanks are numbered from 1 in each sentence, through its parts, then its glosses and then its
+  translation. A number comes right after its line, before any closing punctuation. A row grows
+  taller only in the tiers where it has a blank.
+- Symbols at either end stay beside a blank, as punctuation does, and what has nothing else, such as
+  a dash, isn't hidden. A symbol keeps any marks that combine with it, so an emoji is never cut in
+  two.
+- A round or square bracket at either end is hidden if its partner is in the answer, and so is
+  anything between it and the answer. So `(s)he`, `3(SG)` and `[(a]b)` are whole answers, while both
+  brackets of `(to)` stay beside the blank. A closing bracket's partner is the nearest unclosed one
+  of its kind in the same part, gloss or word.
+
+### Options, messages and saving
+- Names in `--hide` and `--only` have to match in capitals and can't be empty, and a space beside a
+  comma is part of the name. If an option is given twice, the last one counts.
+- A run stops at the first of these that it finds, and then gives no warnings: a wrong option, the
+  lesson's mistakes, unused names in `--only` (which are all quoted), no blank, and parts or words
+  that are too wide. `--answers` measures no widths.
+- Warnings come in the order of their lines, and from left to right within a line. One about marks
+  has the gloss's line number, and one about an abbreviation has the Quechua line's.
+- The summary counts any blanks, and groups its counts in threes. A message about mismatched counts
+  groups only its first, as in "the Quechua has 1,001 words, but the gloss has 1000".
+- Saving replaces pages one at a time, and saves none if one would replace the lesson's FILE.
+  Higher-numbered pages from an earlier run are left alone, with a warning if they're of the same
+  kind, study or practice. The saved pages stay even if the summary can't be written.
