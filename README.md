@@ -117,8 +117,8 @@ blank. [NOTES.md](NOTES.md) has the finer rules for lessons and pages.
   The message says "access is denied".
 
 **Typing a lesson**
-- A lesson has to be in UTF-8. A byte order mark in mid-file, as when two files are joined, makes
-  its line a mistake, and the message doesn't show the cause.
+- A lesson has to be in UTF-8. A byte order mark in mid-file is refused if it begins a line, as when
+  two files are joined, and the message doesn't show the cause.
 - An invisible character, such as a zero-width space or a soft hyphen, counts as a letter. `LOC`
   with one after it isn't `LOC`, and one that stands alone becomes a blank whose answer looks empty.
 - Dashes such as `–` and `—` don't divide a word. So `wasi–kuna–pi` over `house–LOC` is drawn as one
